@@ -1,0 +1,41 @@
+// The unseen partner, who knows their own path and nothing of yours.
+import ./crossing { Share, shares }
+
+// A squeeze is a refusal. Its pulses are the fingers that they ask for instead, and there are none
+// if they have nowhere to land.
+pub type Answer = clasp | squeeze(pulses: Share?)
+
+// What a partner who stands at the step `at` answers when they're offered `given` fingers.
+pub fn answer(footing: Set<Int>, at: Int, given: Share) -> Answer {
+  // They refuse exactly when they would fall.
+  claim (result is :squeeze(_)) == not footing.has(at + given)
+
+  // They only ask for a leap that they can land, and always ask if there is one.
+  claim if result is :squeeze(some(asked)) { footing.has(at + asked) }
+  claim (result is :squeeze(none)) == every share in 1..=4 { not footing.has(at + share) }
+
+  // They ask for the nearest to what they were offered, and for the smaller of two as near.
+  claim if result is :squeeze(some(asked)) {
+    every other in 1..=4 {
+      if footing.has(at + other) {
+        ((asked - given).abs(), asked) <= ((other - given).abs(), other)
+      }
+    }
+  }
+
+  if footing.has(at + given) { return :clasp }
+
+  var nearest: Share? = none
+  for share in 1..=4 {
+    if not footing.has(at + share) { continue }
+    if nearest is some(best) and (best - given).abs() <= (share - given).abs() { continue }
+    nearest = share
+  }
+
+  :squeeze(nearest)
+}
+
+expect answer(Set.of([7, 9]), 7, 2) == :clasp
+expect answer(Set.of([7, 8, 11]), 7, 3) == :squeeze(4)
+expect answer(Set.of([7, 8, 10]), 7, 2) == :squeeze(1)
+expect answer(Set.of([7, 12]), 7, 4) == :squeeze(none)
