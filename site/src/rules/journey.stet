@@ -1,0 +1,122 @@
+// A journey is all of the tries at one crossing. It keeps the partner's path to itself, so the
+// page can only show what the player has felt.
+import ./crossing { Crossing, Share, distance, fingers, rest, shares }
+import ./partner { Answer }
+
+// What the player knows about one step of the partner's path.
+pub type Feeling = unknown | footing | gap
+
+pub type Standing = bargaining | fallen | stranded | arrived
+
+pub type Journey {
+  crossing: Crossing,
+  // Your share of each leap of this try.
+  pub readonly taken: List<Share> = [],
+  pub readonly tries: Int = 1,
+  pub readonly refusals: Int = 0,
+  // The steps of their path that an answer has been about, in any try.
+  felt: Set<Int> = Set(),
+}
+  // Whatever is offered, the partner never falls.
+  claim @crossing.theirs.has(5 * @taken.size - distance(@taken))
+
+pub fn Journey.new(crossing: Crossing) -> Journey { Journey { crossing } }
+
+pub fn Journey.gate(self) -> Int { @crossing.gate }
+pub fn Journey.you(self) -> Int { distance(@taken) }
+pub fn Journey.them(self) -> Int { fingers * @taken.size - @you() }
+pub fn Journey.leaps_to_cross(self) -> Int { @crossing.route.size }
+pub fn Journey.holds_you(self, step: Int) -> Bool { @crossing.yours.has(step) }
+
+// The start and the gate are in plain sight, and at the gate the shawl lifts from all the rest.
+pub fn Journey.feeling(self, step: Int) -> Feeling {
+  claim if result == :footing { @crossing.theirs.has(step) }
+  claim if result == :gap { not @crossing.theirs.has(step) }
+
+  is_known = step <= 0 or step >= @gate() or @felt.has(step) or @has_arrived()
+  if not is_known { return :unknown }
+  if @crossing.theirs.has(step) { :footing } else { :gap }
+}
+
+// What's known of where they would land, if you took `share`.
+pub fn Journey.feeling_after(self, share: Share) -> Feeling { @feeling(@them() + rest(share)) }
+
+fn Journey.has_arrived(self) -> Bool { @you() == @gate() and @them() == @gate() }
+
+// You're only told that you're stranded once you could work that out from what you've felt.
+pub fn Journey.standing(self) -> Standing {
+  claim (result == :arrived) == (@you() == @gate() and @them() == @gate())
+  claim (result == :fallen) == not @crossing.yours.has(@you())
+
+  // A try is never called off while some leap could still land you both.
+  claim if result == :stranded {
+    every share in 1..=4 {
+      not (@crossing.yours.has(@you() + share) and @crossing.theirs.has(@them() + 5 - share))
+    }
+  }
+
+  if @has_arrived() { return :arrived }
+  if not @holds_you(@you()) { return :fallen }
+  has_hope = shares.any(share => @holds_you(@you() + share) and @feeling_after(share) != :gap)
+  if has_hope { :bargaining } else { :stranded }
+}
+
+// Offers to take `share` and leave them the rest. Once a try is over, there's no answer.
+pub fn Journey.offer(edit self, share: Share) -> Answer? {
+  spec is_open = old @standing() == :bargaining
+  spec they_would_land = (old @crossing).theirs.has(old @them() + 5 - share)
+  claim (result is none) == not is_open
+  claim (result is some(:clasp)) == (is_open and they_would_land)
+
+  // You jump only when both agree, and the two jumps then add up to five.
+  claim if result is some(:clasp) {
+    @you() == old @you() + share and @them() == old @them() + 5 - share
+  } else {
+    @taken == old @taken
+  }
+
+  // A refusal teaches you of a gap, and its pulses teach you of a footing.
+  claim if result is some(:squeeze(_)) { @feeling(@them() + 5 - share) == :gap }
+  claim if result is some(:squeeze(some(pulses))) { @feeling(@them() + pulses) == :footing }
+  claim every step in old @felt { @felt.has(step) }
+  claim identical(@crossing, old @crossing)
+
+  if @standing() != :bargaining { return none }
+
+  them = @them()
+  answer = partner.answer(@crossing.theirs, them, rest(share))
+  @felt.add(them + rest(share))
+  match answer {
+    :clasp => @taken.push(share)
+    :squeeze(pulses) => {
+      @refusals += 1
+      if pulses is some(asked) { @felt.add(them + asked) }
+    }
+  }
+
+  answer
+}
+
+// Puts you both back at the start, with all that you've felt. It only counts as another try if
+// you had left the start.
+pub fn Journey.retry(edit self) {
+  claim @you() == 0 and @them() == 0
+  claim identical(@felt, old @felt) and identical(@crossing, old @crossing)
+
+  if not @taken.is_empty() { @tries += 1 }
+  @taken.clear()
+}
+
+// The page never calls this. It's here to be proved: whatever has happened so far, a retry and
+// then the right offers bring you both to the gate.
+pub fn Journey.cross(edit self) {
+  claim @standing() == :arrived
+
+  crossing = copy @crossing
+  @retry()
+  for leaps, share in crossing.route {
+    invariant identical(@crossing, crossing) and @taken == crossing.route[..leaps]
+
+    _ = @offer(share)
+  }
+}

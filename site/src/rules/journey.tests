@@ -1,0 +1,59 @@
+//   step    0 1 2 3 4 5 6 7 8 9 10
+//   yours   # . # # . # # # . . #
+//   theirs  # . # # . . . # . # #
+fn sample() -> Journey { Journey(Crossing.around([2, 1, 3, 4], [5, 7], [2])) }
+
+test "a clasp moves both travelers, by five steps in all" {
+  var journey = sample()
+  expect journey.offer(3) == some(:clasp)
+  expect (journey.you(), journey.them()) == (3, 2)
+}
+
+test "a refusal moves nobody, and tells of one gap and one footing" {
+  var journey = sample()
+  expect journey.offer(4) == some(:squeeze(2))
+  expect (journey.you(), journey.them(), journey.refusals) == (0, 0, 1)
+  expect [1, 2, 3, 4].map(step => journey.feeling(step)) == [:gap, :footing, :unknown, :unknown]
+}
+
+test "they agree to a leap that drops you, since they can't see your path" {
+  var journey = Journey(Crossing.around([2, 3], [], [4]))
+  expect journey.offer(1) == some(:clasp)
+  expect journey.standing() == :fallen and journey.offer(4) is none
+}
+
+test "taking too much strands you, but only once they've refused the one leap that you can make" {
+  var journey = sample()
+  _ = journey.offer(3)
+  _ = journey.offer(4)
+  expect journey.standing() == :bargaining
+  expect journey.offer(3) == some(:squeeze(4))
+  expect journey.standing() == :stranded
+}
+
+test "reaching the gate alone isn't arriving" {
+  var journey = Journey(Crossing.around([2, 3, 2, 3], [4, 8], [1, 2]))
+  for share in [4, 4, 2] { expect journey.offer(share) == some(:clasp) }
+  expect (journey.you(), journey.them(), journey.standing()) == (10, 5, :stranded)
+}
+
+test "a retry keeps what was felt, and only counts if you had left the start" {
+  var journey = sample()
+  _ = journey.offer(4)
+  journey.retry()
+  expect journey.tries == 1
+  _ = journey.offer(2)
+  journey.retry()
+  expect journey.tries == 2
+  expect [1, 2, 3, 4].map(step => journey.feeling(step)) == [:gap, :footing, :footing, :unknown]
+}
+
+test "after any offers it can still be crossed, which shows their whole path" (
+  offers: List<Share>,
+) {
+  var journey = sample()
+  for share in offers { _ = journey.offer(share) }
+  journey.cross()
+  expect journey.standing() == :arrived
+  expect [4, 5, 6, 7, 8, 9].filter(step => journey.feeling(step) == :gap) == [4, 5, 6, 8]
+}
