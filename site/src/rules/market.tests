@@ -1,0 +1,37 @@
+import ./journey { Journey }
+
+fn written(steps: Set<Int>, gate: Int) -> Text {
+  List.filled_by(gate + 1, step => if steps.has(step) { "#" } else { "." }).join("")
+}
+
+test "a chapter's route needs no footing but what's written" {
+  for index, chapter in chapters {
+    laid = crossing_at(index + 1)
+    expect written(laid.yours, laid.gate) == chapter.yours
+    expect written(laid.theirs, laid.gate) == chapter.theirs
+  }
+}
+
+test "the first crossing has no wrong turning" { expect night.luck(crossing_at(1), 0, 0) == 1.0 }
+
+test "in every later chapter, always taking the most that you can leaves you stranded ahead" {
+  var trip = Journey(crossing_at(each(2..=chapters.size)))
+  while trip.standing() == :bargaining {
+    most = crossing.shares.last_where(
+      share => trip.holds_you(trip.you() + share) and trip.feeling_after(share) != :gap
+    )
+    _ = trip.offer(most else panic("the bargaining goes on, with nothing to offer"))
+  }
+
+  expect trip.standing() == :stranded and trip.you() > trip.them()
+}
+
+test "a night crossing is the same each time, differs from the last, and is seldom crossed by luck" {
+  number = each(9..40)
+  laid = crossing_at(number)
+  expect laid == crossing_at(number) and laid != crossing_at(number - 1)
+  expect laid.gate is 20 | 30
+  expect 0.0 < night.luck(laid, 0, 0) <= 0.25
+}
+
+expect name(8) == "The Last Lamp" and name(9) == "Night Crossing 1"
