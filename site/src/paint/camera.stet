@@ -1,0 +1,53 @@
+// What part of the market the window shows.
+import ./geometry { Point, mix, step_width, x_of }
+
+// How much of the picture, from the ground up, a wide window shows.
+const scene_height = 620.0
+
+// The window, in CSS pixels.
+pub data Frame { width: F64, height: F64 }
+
+// The room that's left below the ground for the controls.
+pub fn Frame.footer(self) -> F64 {
+  if @height < 520.0 { 104.0 } else { 196.0 }
+}
+
+pub fn Frame.ground(self) -> F64 { max(@height - @footer(), 1.0) }
+
+pub fn Frame.closest_zoom(self) -> F64 {
+  min(@ground() / scene_height, @width / (6.0 * step_width))
+}
+
+// `x` is the place that's in the middle of the window.
+pub data Camera { x: F64, zoom: F64 }
+
+// Shows both travelers and every step that either could leap to, and as much more as fits.
+pub fn following(frame: Frame, you: Int, them: Int, gate: Int) -> Camera {
+  near = fitting(frame, x_of(min(you, them) - 1), x_of(max(you, them) + 5))
+  half = frame.width / near.zoom / 2.0
+  margin = max(step_width, half * 0.3)
+  (leftmost, rightmost) = (half - margin, x_of(max(gate, you)) + margin - half)
+  x = if leftmost < rightmost {
+    near.x.clamp(leftmost, rightmost)
+  } else {
+    (leftmost + rightmost) / 2.0
+  }
+
+  Camera { ..near, x }
+}
+
+pub fn whole_crossing(frame: Frame, gate: Int) -> Camera {
+  fitting(frame, x_of(-1), x_of(gate + 1))
+}
+
+fn fitting(frame: Frame, left: F64, right: F64) -> Camera {
+  Camera { x: (left + right) / 2.0, zoom: min(frame.closest_zoom(), frame.width / (right - left)) }
+}
+
+pub fn Camera.toward(self, other: Camera, part: F64) -> Camera {
+  Camera { x: mix(@x, other.x, part), zoom: mix(@zoom, other.zoom, part) }
+}
+
+pub fn Camera.on_screen(self, frame: Frame, point: Point) -> Point {
+  Point(frame.width / 2.0 + (point.x - @x) * @zoom, frame.ground() + point.y * @zoom)
+}
