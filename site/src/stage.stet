@@ -1,6 +1,8 @@
 // The canvas, which fills the window.
 import browser
-import ./paint/backdrop
+import ./paint/painter { Painter }
+import ./rules/journey { Journey }
+import ./rules/market
 import ./paint/camera { Frame }
 
 pub var frame = window_frame()
@@ -14,10 +16,14 @@ fn animate(canvas: HTMLCanvasElement) {
   pen = canvas.get_context("2d") else return
   loop {
     @frame = window_frame()
-    canvas.width = @frame.width
-    canvas.height = @frame.height
-    pen.draw_image(backdrop.paint(@frame, 0.0), 0, 0)
-    await Window.wait_for(["resize"])
+    sharpness = min(window.device_pixel_ratio, 2.0)
+    canvas.width = @frame.width * sharpness
+    canvas.height = @frame.height * sharpness
+    painter = Painter(@frame, 1, Journey(market.crossing_at(1)))
+    while painter.frame == window_frame() {
+      now = await Window.next_frame()
+      painter.draw(pen, now / 1000.0)
+    }
   }
 }
 

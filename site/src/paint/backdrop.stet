@@ -114,7 +114,7 @@ fn peak(distance: F64) -> F64 { 1.0 / (1.0 + (distance / 42.0).powi(2)) }
 fn town(pen: Pen, edit rng: Rng, vista: Vista) {
   for row in 0..3 {
     base = -150.0 + 36.0 * F64(row)
-    pigment = vista.tint(0x644879, 0x3a3468).mixed(ink, 0.12 * F64(row))
+    pigment = vista.tint(0x523a6a, 0x312c5c).mixed(ink, 0.2 * F64(row))
     if row == 1 {
       minaret(pen, edit rng, Point(vista.width * 0.07, base), pigment)
     }
