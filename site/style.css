@@ -2,4 +2,108 @@
 
 @palette { color: #f0a830 }
 
+:root {
+  --ochre: #f0a830;
+  --indigo: #8f9cff;
+  --cotton: #f8ead2;
+  --madder: #b5432f;
+  --ink: #1f1630;
+  --font-sans: "Iowan Old Style", "Palatino Linotype", Palatino, Georgia, "Liberation Serif", serif;
+  --font-heading: var(--font-sans);
+  --font-size: 17px;
+  --radius: 12px;
+}
+
+body { background: var(--ink); color: var(--cotton); }
+main { color: var(--cotton); }
 canvas { position: fixed; inset: 0; width: 100%; height: 100%; }
+button { touch-action: manipulation; }
+
+button.primary {
+  min-height: 46px;
+  padding-inline: 26px;
+  background: var(--ochre);
+  color: var(--ink);
+  font-size: 19px;
+  font-weight: 700;
+}
+
+/* The heading, in the sky. */
+
+main > header {
+  position: fixed;
+  inset: 0 0 auto;
+  display: flex;
+  align-items: start;
+  justify-content: space-between;
+  padding: 12px clamp(12px, 2.4vw, 32px) 36px;
+  background: linear-gradient(rgb(31 22 48 / 0.6), transparent);
+}
+
+main > header h1 { margin: 0; font-size: clamp(19px, 2.4vw, 28px); font-weight: 400; line-height: 1.2; }
+main > header p { margin: 0; color: inherit; font-size: 16px; font-style: italic; }
+main > header nav { display: flex; }
+main > header button { width: 42px; height: 42px; color: inherit; font-size: 20px; }
+
+/* The words and the offers, on the ground. */
+
+main > footer {
+  position: fixed;
+  inset: auto 0 0;
+  display: grid;
+  grid-template-rows: 1fr 104px;
+  place-items: center;
+  padding: 20px 12px 14px;
+  text-align: center;
+}
+
+main > footer p { margin: 0; font-size: clamp(16px, 1.7vw, 21px); line-height: 1.25; text-wrap: balance; }
+.told { font-style: italic; }
+
+.offers { display: grid; grid-template-columns: repeat(4, 1fr); gap: clamp(6px, 1vw, 14px); width: min(100%, 760px); }
+
+.offer {
+  display: flex;
+  align-items: center;
+  justify-content: center;
+  gap: 0 8px;
+  padding: 7px 4px;
+  border: 1px solid rgb(248 234 210 / 0.22);
+  border-radius: 16px;
+  background: rgb(248 234 210 / 0.06);
+  transition: background 0.15s, border-color 0.15s, opacity 0.15s;
+}
+
+.offer:focus-visible { border-color: var(--ochre); background: rgb(240 168 48 / 0.16); }
+.offer[aria-disabled="true"] { opacity: 0.55; }
+.offer.refused { border-style: dashed; background: none; }
+.offer.refused svg { opacity: 0.35; }
+.offer.refused .terms { opacity: 0.7; text-decoration: line-through; }
+.offer svg { width: 76px; height: 76px; }
+
+.terms { display: grid; line-height: 1.15; white-space: nowrap; }
+.terms b { color: var(--ochre); font-size: 22px; }
+.terms span { color: var(--indigo); font-size: 18px; font-style: italic; }
+
+.finger { stroke-width: 8.4; stroke-linecap: round; }
+.finger.yours { stroke: var(--ochre); }
+.finger.theirs { stroke: #6674e8; }
+.palm { fill: var(--cotton); }
+.cuff { stroke: var(--madder); stroke-width: 3; stroke-linecap: round; }
+
+@media (hover: hover) {
+  .offer:hover { border-color: var(--ochre); background: rgb(240 168 48 / 0.16); }
+}
+
+@media (width < 720px), (height < 520px) {
+  .offer { flex-direction: column; padding: 4px; text-align: center; }
+  .offer svg { width: 48px; height: 48px; }
+  .terms b { font-size: 17px; }
+  .terms span { font-size: 15px; }
+}
+
+/* This matches Frame.footer, which leaves less room in a short window. */
+@media (height < 520px) {
+  main > footer { grid-template: 1fr / 1fr 1fr; gap: 12px; padding: 6px 12px; }
+  main > header { padding-block: 4px 12px; }
+}

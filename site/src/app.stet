@@ -1,5 +1,47 @@
+import icons { Icon }
+import ./hands { Offers }
+import ./play
+import ./rules/market
 import ./stage { Stage }
+import ./words
 
 view Page() {
-  <main class="dark"><Stage/></main>
+  <main class="dark">
+    <Stage/>
+    <Heading/>
+    <footer style.height="{stage.frame.footer()}px">
+      <Status/>
+      match play.settled.standing() {
+        :bargaining => <Offers/>
+        :fallen | :stranded | :arrived => <button class="primary" autofocus on.click={play.retry()}>
+          "Try again"
+        </button>
+      }
+    </footer>
+  </main>
+}
+
+view Heading() {
+  live journey = play.settled
+
+  <header>
+    <hgroup>
+      <h1>{market.name(play.current.number)}</h1>
+      <p>"{@journey.taken.size} of {@journey.leaps_to_cross()} leaps · try {@journey.tries}"</p>
+    </hgroup>
+    <nav aria-label="Game">
+      <button class="icon ghost" aria-label="Back to the start" on.click={play.retry()}>
+        <Icon name={icons.rotate_ccw}/>
+      </button>
+    </nav>
+  </header>
+}
+
+view Status() {
+  <p role="status">
+    <span class="told">{words.status(play.current, play.is_in_the_air)}</span>
+    if play.current.event is :refused(pulses) {
+      <span class="sr-only">" You feel {pulses.with_noun("pulse", "pulses")}."</span>
+    }
+  </p>
 }

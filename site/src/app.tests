@@ -1,7 +1,60 @@
-import test_tabs { open_tab, role }
+// The first crossing is:
+//   step    0 1 2 3 4 5 6 7 8 9 10
+//   yours   # # . # # . # # # . #
+//   theirs  # . # . . . # # . . #
+import test_tabs { css, role, wait }
+import ./helpers { are_at, hand, heading, offer, open_game, says }
 
 with test_tabs
 
-test "the page opens on the market" {
-  expect open_tab("/").is_visible(role(:img, "The market at dusk"))
+test "an agreed leap moves you both" {
+  tab = open_game()
+  tab.click(hand(3))
+  expect says(tab, "They clasp your hand.") and are_at(tab, 0, 0)
+  wait(800ms)
+  expect says(tab, "You took 3, and they took 2.") and are_at(tab, 3, 2)
+  expect heading(tab) == ["A Hand Under Cloth", "1 of 4 leaps · try 1"]
+}
+
+test "a refusal moves nobody, and its pulses are counted out only for a screen reader" {
+  tab = open_game()
+  tab.click(hand(4))
+  wait(2s)
+  expect are_at(tab, 0, 0)
+  expect tab.texts(css(".told"))
+    == ["They would fall, so they squeeze back. Each pulse is a finger that they ask for."]
+  expect tab.has_text(css("footer [role=status]"), "You feel 2 pulses.")
+  expect tab.name_of(css(".refused")) == hand(4)
+  expect [2, 3, 4].map(share => tab.attribute(hand(share), "aria-description") else "") == [
+    "You would fall. You haven't felt their landing.",
+    "You would land. They would land.",
+    "You would land. They would fall.",
+  ]
+}
+
+test "a counteroffer can be taken before its pulses are over" {
+  tab = open_game()
+  tab.click(hand(4))
+  offer(tab, [3])
+  expect are_at(tab, 3, 2)
+}
+
+test "an offer that's made in the air is ignored" {
+  tab = open_game()
+  tab.click(hand(3))
+  tab.press_in(hand(1), "enter")
+  wait(2s)
+  expect are_at(tab, 3, 2)
+}
+
+test "a retry is instant, even in the air, and keeps what was felt" {
+  tab = open_game()
+  tab.click(hand(4))
+  tab.click(hand(3))
+  wait(300ms)
+  tab.click("Back to the start")
+  expect are_at(tab, 0, 0) and heading(tab)[1] == "0 of 4 leaps · try 2"
+  expect tab.name_of(css(".refused")) == hand(4)
+  offer(tab, [3])
+  expect are_at(tab, 3, 2)
 }

@@ -1,8 +1,8 @@
 // The canvas, which fills the window.
 import browser
 import ./paint/painter { Painter }
-import ./rules/journey { Journey }
-import ./rules/market
+import ./play
+import ./words
 import ./paint/camera { Frame }
 
 pub var frame = window_frame()
@@ -19,7 +19,7 @@ fn animate(canvas: HTMLCanvasElement) {
     sharpness = min(window.device_pixel_ratio, 2.0)
     canvas.width = @frame.width * sharpness
     canvas.height = @frame.height * sharpness
-    painter = Painter(@frame, 1, Journey(market.crossing_at(1)))
+    painter = Painter(@frame, play.current.number, play.current.journey)
     while painter.frame == window_frame() {
       now = await Window.next_frame()
       painter.draw(pen, now / 1000.0)
@@ -28,5 +28,9 @@ fn animate(canvas: HTMLCanvasElement) {
 }
 
 pub view Stage() {
-  <canvas role="img" aria-label="The market at dusk" on.mount={await animate(element)}></canvas>
+  <canvas
+    role="img"
+    aria-label={words.places(play.settled)}
+    on.mount={await animate(element)}
+  ></canvas>
 }

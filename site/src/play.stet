@@ -1,0 +1,37 @@
+// The game's state, and all that the player can do to it.
+import ./rules/crossing { Share }
+import ./scene { Scene }
+
+pub var current = Scene(1)
+var event_began = Clock.monotonic()
+
+// The share that the player is thinking of, by pointing at it or giving it the focus.
+pub var aim: Share? = none
+
+pub live is_playing_out = play_out.running
+pub live is_in_the_air = @is_playing_out and @current.event is :leapt(_)
+
+// The words and buttons go by this, so that they don't tell an event's end before the picture does.
+pub live settled = if @is_playing_out { @current.before } else { @current.journey }
+
+pub fn seconds_since_event() -> F64 { F64((Clock.monotonic() - @event_began).ms()) / 1000.0 }
+
+pub fn aim_at(share: Share?) { @aim = share }
+
+pub fn offer(share: Share) {
+  if @is_in_the_air or not @current.offer(share) { return }
+  play_out()
+}
+
+pub fn retry() {
+  @current.retry()
+  @aim = none
+  play_out()
+}
+
+action play_out() {
+  restart if running
+
+  @event_began = Clock.monotonic()
+  await sleep(Duration.from_ms((@current.event.seconds() * 1000.0).to_int_clamped(0, 10_000)))
+}

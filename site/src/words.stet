@@ -1,0 +1,61 @@
+// What the page says about a journey.
+import ./rules/crossing { Share, rest }
+import ./rules/journey { Feeling, Journey }
+import ./rules/market
+import ./scene { Event, Scene }
+
+pub fn status(scene: Scene, is_in_the_air: Bool) -> Text {
+  if is_in_the_air { return "They clasp your hand." }
+
+  match scene.journey.standing() {
+    :bargaining => bargaining(scene)
+    :fallen =>
+      "They landed, and you woke a camel. They can't see your path, so your gaps are yours to mind."
+    :stranded => stranded(scene.journey, scene.event)
+    :arrived => market.parting(scene.number)
+  }
+}
+
+// A counteroffer is felt and not told, so this never gives its number.
+fn bargaining(scene: Scene) -> Text {
+  match scene.event {
+    :started if scene.journey.tries > 1 => "Back at the start. The cloth remembers what you felt."
+    :started => "How many of the five fingers will you take? They leap with the rest."
+    :leapt(taken) => "Agreed. You took {taken}, and they took {rest(taken)}."
+    :refused(_) =>
+      "They would fall, so they squeeze back. Each pulse is a finger that they ask for."
+  }
+}
+
+fn stranded(journey: Journey, event: Event) -> Text {
+  if journey.you() == journey.gate() {
+    return "You took too much, and reached the gate without them."
+  }
+
+  if journey.them() == journey.gate() {
+    return "You gave too much, and they reached the gate without you."
+  }
+
+  has_short_leap = journey.holds_you(journey.you() + 1) or journey.holds_you(journey.you() + 2)
+  if event is :refused(3 | 4) and not has_short_leap {
+    return "You need the long jump, and they ask for it too. Five fingers won't stretch so far."
+  }
+
+  "No split of five lands you both from here. An earlier leap has to go another way."
+}
+
+// All that the picture shows about one offer, for someone who can't see it.
+pub fn outlook(journey: Journey, share: Share) -> Text {
+  yours = if journey.holds_you(journey.you() + share) { "land" } else { "fall" }
+  "You would {yours}. {their_outlook(journey.feeling_after(share))}"
+}
+
+table their_outlook(feeling: Feeling) -> Str {
+  :unknown => "You haven't felt their landing."
+  :footing => "They would land."
+  :gap     => "They would fall."
+}
+
+pub fn places(journey: Journey) -> Text {
+  "You are at step {journey.you()}, they are at step {journey.them()}, and the gate is at step {journey.gate()}."
+}
