@@ -3,7 +3,7 @@ import ./rules/crossing { Share }
 import ./scene { Scene }
 
 pub var current = Scene(1)
-var event_began = Clock.monotonic()
+pub var event_began = Clock.monotonic()
 
 // The share that the player is thinking of, by pointing at it or giving it the focus.
 pub var aim: Share? = none
@@ -14,7 +14,7 @@ pub live is_in_the_air = @is_playing_out and @current.event is :leapt(_)
 // The words and buttons go by this, so that they don't tell an event's end before the picture does.
 pub live settled = if @is_playing_out { @current.before } else { @current.journey }
 
-pub fn seconds_since_event() -> F64 { F64((Clock.monotonic() - @event_began).ms()) / 1000.0 }
+pub fn seconds_since(start: MonotonicTime) -> F64 { F64((Clock.monotonic() - start).ms()) / 1000.0 }
 
 pub fn aim_at(share: Share?) { @aim = share }
 

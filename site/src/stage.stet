@@ -1,11 +1,13 @@
 // The canvas, which fills the window.
 import browser
 import ./paint/painter { Painter }
+import ./paint/instant { Instant }
 import ./play
 import ./words
 import ./paint/camera { Frame }
 
 pub var frame = window_frame()
+var opened = Clock.monotonic()
 
 fn window_frame() -> Frame {
   (width, height) = Window.size()
@@ -19,11 +21,26 @@ fn animate(canvas: HTMLCanvasElement) {
     sharpness = min(window.device_pixel_ratio, 2.0)
     canvas.width = @frame.width * sharpness
     canvas.height = @frame.height * sharpness
-    painter = Painter(@frame, play.current.number, play.current.journey)
-    while painter.frame == window_frame() {
-      now = await Window.next_frame()
-      painter.draw(pen, now / 1000.0)
+    await paint_until_changed(pen)
+  }
+}
+
+// Draws frames until the window's size or the crossing changes, which takes a new Painter.
+fn paint_until_changed(pen: CanvasRenderingContext2D) {
+  var painter = Painter(@frame, play.current.number, play.current.journey)
+  var last_frame = Clock.monotonic()
+  while painter.frame == window_frame() and painter.number == play.current.number {
+    now = Instant {
+      scene: play.current,
+      time: play.seconds_since(@opened),
+      age: play.seconds_since(play.event_began),
+      aim: play.aim,
     }
+
+    painter.follow(now, play.seconds_since(last_frame))
+    last_frame = Clock.monotonic()
+    painter.draw(pen, now)
+    _ = await Window.next_frame()
   }
 }
 

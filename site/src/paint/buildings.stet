@@ -7,8 +7,8 @@ import ./layout { Layout, Terrace, gate_floor, their_floor }
 import ./pigments { Pigment, cotton, ink, lamplight, madder, plum, sand, umber }
 
 const margin = 120.0
-const sheet_top = -460.0
-const sheet_height = 490.0
+const sheet_top = -480.0
+const sheet_height = 510.0
 const awning_dyes: List<Pigment> = [madder, Pigment(0x3f8478), Pigment(0xc9643c)]
 
 pub fn paint(layout: Layout) -> HTMLCanvasElement {
@@ -139,7 +139,7 @@ fn shade_roof(pen: Pen, edit rng: Rng, left: F64, right: F64, top: F64) {
 
 // One tower with two doors, since the gate stands across both paths.
 fn gatehouse(pen: Pen, edit rng: Rng, x: F64) {
-  top = -424.0
+  top = -448.0
   limewash = cotton.mixed(sand, 0.4)
   for tooth in -2..=2 {
     middle = x + 19.0 * F64(tooth)

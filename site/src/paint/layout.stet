@@ -4,7 +4,7 @@ import ../rules/journey { Journey }
 import ./geometry { Point, x_of }
 
 pub const gate_floor = -112.0
-pub const their_floor = -272.0
+pub const their_floor = -296.0
 pub const camel_back = -44.0
 
 // `first` and `last` are steps.

@@ -8,7 +8,10 @@ import ./buildings
 import ./camels
 import ./camera { Camera, Frame }
 import ./geometry { Point, progress }
+import ./instant { Instant }
 import ./layout { Layout }
+import ./shawl { Shawl }
+import ./traveler
 
 // What's kept from frame to frame, for one crossing in one size of window.
 pub type Painter {
@@ -33,7 +36,17 @@ pub fn Painter.new(frame: Frame, number: Number, journey: Journey) -> Painter {
   }
 }
 
-pub fn Painter.draw(self, pen: Pen, time: F64) {
+// Moves the camera for a frame that took this many seconds.
+pub fn Painter.follow(edit self, now: Instant, seconds: F64) {
+  journey = now.scene.journey
+  target = camera.following(@frame, journey.you(), journey.them(), journey.gate())
+
+  // A retry is instant, so it cuts back to the start.
+  part = if now.scene.event == :started { 1.0 } else { 1.0 - (-3.5 * seconds).exp() }
+  @camera = @camera.toward(target, part)
+}
+
+pub fn Painter.draw(self, pen: Pen, now: Instant) {
   pen.save()
   pen.scale(F64(pen.canvas.width) / @frame.width, F64(pen.canvas.height) / @frame.height)
   pen.draw_image(@backdrop, 0, 0, @frame.width, @frame.height)
@@ -41,7 +54,27 @@ pub fn Painter.draw(self, pen: Pen, time: F64) {
   origin = @camera.on_screen(@frame, Point(0.0, 0.0))
   pen.translate(origin.x, origin.y)
   pen.scale(@camera.zoom, @camera.zoom)
-  camels.draw(pen, @layout, time, 0, 0.0)
-  buildings.draw(pen, @buildings, @layout)
+  @draw_market(pen, now)
+  @draw_their_side(pen, now)
+  traveler.draw_choices(pen, @layout, now)
+  traveler.draw(pen, @layout, now)
   pen.restore()
+}
+
+fn Painter.draw_market(self, pen: Pen, now: Instant) {
+  journey = now.scene.journey
+  wakefulness = if journey.standing() == :fallen {
+    progress(now.since_landing(), 0.0, 0.2)
+  } else {
+    0.0
+  }
+
+  camels.draw(pen, @layout, now.time, journey.you(), wakefulness)
+  buildings.draw(pen, @buildings, @layout)
+}
+
+fn Painter.draw_their_side(self, pen: Pen, now: Instant) {
+  half = @frame.width / @camera.zoom / 2.0
+  cloth = Shawl { gate: @layout.gate, time: now.time, press: shawl.Press { x: 0.0, force: 0.0 } }
+  cloth.draw(pen, @camera.x - half, @camera.x + half)
 }
