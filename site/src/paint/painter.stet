@@ -11,6 +11,7 @@ import ./geometry { Point, progress }
 import ./instant { Instant }
 import ./layout { Layout }
 import ./shawl { Shawl }
+import ./stains
 import ./traveler
 
 // What's kept from frame to frame, for one crossing in one size of window.
@@ -75,6 +76,7 @@ fn Painter.draw_market(self, pen: Pen, now: Instant) {
 
 fn Painter.draw_their_side(self, pen: Pen, now: Instant) {
   half = @frame.width / @camera.zoom / 2.0
-  cloth = Shawl { gate: @layout.gate, time: now.time, press: shawl.Press { x: 0.0, force: 0.0 } }
+  cloth = Shawl { gate: @layout.gate, time: now.time, press: stains.press(now) }
   cloth.draw(pen, @camera.x - half, @camera.x + half)
+  stains.draw(pen, now)
 }

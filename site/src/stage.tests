@@ -1,0 +1,47 @@
+// These read the picture back, pixel by pixel. The first crossing is:
+//   step    0 1 2 3 4 5 6 7 8 9 10
+//   yours   # # . # # . # # # . #
+//   theirs  # . # . . . # # . . #
+import test_tabs { BrowserTab, TestColor, css, wait }
+import ./helpers { hand, offer, open_game }
+
+with test_tabs
+
+// In a window of 1280 by 800, a crossing of ten steps is centered, and the ground is at 604.
+fn color(tab: BrowserTab, step: F64, height: F64) -> TestColor {
+  zoom = 604.0 / 620.0
+  tab.color_at(css("canvas"), 640.0 + (step - 5.0) * 84.0 * zoom, 604.0 - height * zoom)
+}
+
+// The steps before the gate that have such a color at this height.
+fn steps(tab: BrowserTab, height: F64, matches: fn(TestColor) -> Bool) -> List<Int> {
+  List.filled_by(10, step => step).filter(step => matches(color(tab, F64(step), height)))
+}
+
+fn is_indigo(pixel: TestColor) -> Bool { pixel.b > pixel.r + 15 }
+fn footing(tab: BrowserTab) -> List<Int> { steps(tab, 288.0, is_indigo) }
+fn gaps(tab: BrowserTab) -> List<Int> { steps(tab, 288.0, pixel => pixel.r > pixel.g + 70) }
+
+// The cloth is warm, except where their hand or a pulse has pressed it.
+fn pressed(tab: BrowserTab) -> List<Int> { steps(tab, 332.0, pixel => pixel.r < pixel.b + 16) }
+
+test "the shawl shows only what has been felt, and still shows it after a retry" {
+  tab = open_game()
+  expect footing(tab) == [0] and gaps(tab) == []
+  offer(tab, [4, 3, 3])
+  wait(2s)
+  expect footing(tab) == [0, 2, 6] and gaps(tab) == [1, 4]
+  tab.click("Back to the start")
+  wait(300ms)
+  expect footing(tab) == [0, 2, 6] and gaps(tab) == [1, 4] and pressed(tab) == [0]
+}
+
+test "the cloth pulses once for each finger that they ask for, and their footing shows at the last" {
+  tab = open_game()
+  offer(tab, [3])
+  tab.click(hand(4))
+  wait(1s)
+  expect footing(tab) == [0, 2] and not pressed(tab).has(6)
+  wait(2s)
+  expect footing(tab) == [0, 2, 6] and pressed(tab) == [2, 3, 4, 5, 6]
+}
