@@ -29,6 +29,8 @@ pub data Scene {
   // The latest event, and the journey as it was before that.
   event: Event = :started,
   before: Journey,
+  // Your shares in the try before this one.
+  last_try: List<Share> = [],
 }
 
 pub fn Scene.new(number: Number) -> Scene {
@@ -56,6 +58,7 @@ pub fn Scene.retry(edit self) {
     return
   }
 
+  if not @journey.taken.is_empty() { @last_try = @journey.taken }
   @journey.retry()
   @before = @journey
   @event = :started

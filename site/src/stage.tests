@@ -43,5 +43,19 @@ test "the cloth pulses once for each finger that they ask for, and their footing
   wait(1s)
   expect footing(tab) == [0, 2] and not pressed(tab).has(6)
   wait(2s)
-  expect footing(tab) == [0, 2, 6] and pressed(tab) == [2, 3, 4, 5, 6]
+
+  // Step 1 is under the bloom of their last leap, and step 2 has their hand.
+  expect footing(tab) == [0, 2, 6] and pressed(tab) == [1, 2, 3, 4, 5, 6]
+}
+
+test "a leap blooms in ochre over your steps and in indigo over theirs, until a retry" {
+  tab = open_game()
+  offer(tab, [3])
+  wait(500ms)
+
+  // These are the tops of the two arcs.
+  expect color(tab, 1.5, 201.0).r > 200 and is_indigo(color(tab, 1.0, 350.0))
+  tab.click("Back to the start")
+  wait(300ms)
+  expect color(tab, 1.5, 201.0).r < 170 and not is_indigo(color(tab, 1.0, 350.0))
 }

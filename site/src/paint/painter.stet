@@ -3,6 +3,7 @@ import browser
 import ../rules/journey { Journey }
 import ../rules/market { Number }
 import ./backdrop
+import ./blooms
 import ./brush { Pen }
 import ./buildings
 import ./camels
@@ -57,6 +58,7 @@ pub fn Painter.draw(self, pen: Pen, now: Instant) {
   pen.scale(@camera.zoom, @camera.zoom)
   @draw_market(pen, now)
   @draw_their_side(pen, now)
+  blooms.draw_yours(pen, @layout, now)
   traveler.draw_choices(pen, @layout, now)
   traveler.draw(pen, @layout, now)
   pen.restore()
@@ -78,5 +80,6 @@ fn Painter.draw_their_side(self, pen: Pen, now: Instant) {
   half = @frame.width / @camera.zoom / 2.0
   cloth = Shawl { gate: @layout.gate, time: now.time, press: stains.press(now) }
   cloth.draw(pen, @camera.x - half, @camera.x + half)
+  blooms.draw_theirs(pen, now)
   stains.draw(pen, now)
 }

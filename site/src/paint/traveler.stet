@@ -9,7 +9,7 @@ import ./instant { Arc, Instant, flown }
 import ./layout { Layout }
 import ./pigments { cotton, ink, madder, ochre }
 
-const skin = "#5a3324"
+const skin = "#8a5232"
 
 pub fn draw(pen: Pen, layout: Layout, now: Instant) {
   leap = Arc {
@@ -27,6 +27,7 @@ pub fn draw(pen: Pen, layout: Layout, now: Instant) {
   pen.translate(feet.x, feet.y)
   pen.rotate(0.25 * stride)
   pen.scale(1.0 + 0.1 * crouch, 1.0 - 0.18 * crouch + 0.012 * (now.time * 2.0).sin())
+  brush.glow(pen, Point(0.0, -42.0), 62.0, cotton, 0.28)
   scarf(pen, now.time, stride)
   figure(pen, stride)
   pen.restore()
