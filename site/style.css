@@ -59,6 +59,8 @@ main > footer {
 
 main > footer p { margin: 0; font-size: clamp(16px, 1.7vw, 21px); line-height: 1.25; text-wrap: balance; }
 .told { font-style: italic; }
+.onward { display: grid; justify-items: center; gap: 12px; }
+.onward .reckoning { color: var(--indigo); font-size: 16px; }
 
 .offers { display: grid; grid-template-columns: repeat(4, 1fr); gap: clamp(6px, 1vw, 14px); width: min(100%, 760px); }
 

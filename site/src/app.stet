@@ -13,9 +13,10 @@ view Page() {
       <Status/>
       match play.settled.standing() {
         :bargaining => <Offers/>
-        :fallen | :stranded | :arrived => <button class="primary" autofocus on.click={play.retry()}>
+        :fallen | :stranded => <button class="primary" autofocus on.click={play.retry()}>
           "Try again"
         </button>
+        :arrived => <Onward/>
       }
     </footer>
   </main>
@@ -44,4 +45,13 @@ view Status() {
       <span class="sr-only">" You feel {pulses.with_noun("pulse", "pulses")}."</span>
     }
   </p>
+}
+
+view Onward() {
+  <div class="onward">
+    <p class="reckoning">{words.reckoning(play.settled)}</p>
+    <button class="primary" autofocus on.click={play.open(play.current.number + 1)}>
+      "Next crossing"
+    </button>
+  </div>
 }

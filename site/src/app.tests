@@ -58,3 +58,22 @@ test "a retry is instant, even in the air, and keeps what was felt" {
   offer(tab, [3])
   expect are_at(tab, 3, 2)
 }
+
+test "the gate gives a reckoning, and leads to the next crossing" {
+  tab = open_game()
+  offer(tab, [4, 1, 3, 1, 4, 2])
+  expect tab.is_visible("Both at the gate: 10 fingers each, 2 refusals, 1 try.")
+  tab.click("Next crossing")
+  expect heading(tab) == ["The Greedy Wall", "0 of 4 leaps · try 1"] and are_at(tab, 0, 0)
+
+  offer(tab, [3, 4, 3])
+  wait(1500ms)
+  expect says(tab, "You need the long jump, and they ask for it too.")
+  tab.double_click("Try again")
+  expect says(tab, "Back at the start.") and are_at(tab, 0, 0)
+
+  offer(tab, [2, 1, 3, 4])
+  expect tab.is_visible("Both at the gate: 10 fingers each, 1 refusal, 2 tries.")
+  tab.click("Back to the start")
+  expect heading(tab) == ["The Greedy Wall", "0 of 4 leaps · try 1"]
+}

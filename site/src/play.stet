@@ -1,5 +1,6 @@
 // The game's state, and all that the player can do to it.
 import ./rules/crossing { Share }
+import ./rules/market { Number }
 import ./scene { Scene }
 
 pub var current = Scene(1)
@@ -25,6 +26,12 @@ pub fn offer(share: Share) {
 
 pub fn retry() {
   @current.retry()
+  @aim = none
+  play_out()
+}
+
+pub fn open(number: Number) {
+  @current = Scene(number)
   @aim = none
   play_out()
 }

@@ -59,3 +59,15 @@ test "a leap blooms in ochre over your steps and in indigo over theirs, until a 
   wait(300ms)
   expect color(tab, 1.5, 201.0).r < 170 and not is_indigo(color(tab, 1.0, 350.0))
 }
+
+test "at the gate there's a shadow on the cloth, and then their whole path with nobody on it" {
+  tab = open_game()
+  offer(tab, [3, 1, 4, 2])
+  tab.click("Next crossing")
+  offer(tab, [2, 1, 3, 4])
+  wait(1500ms)
+  expect footing(tab) == [0, 3, 7, 9] and is_indigo(color(tab, 10.1, 325.0))
+  wait(4s)
+  expect steps(tab, 294.0, pixel => pixel.b > 190) == [0, 2, 3, 7, 9]
+  expect not is_indigo(color(tab, 10.1, 325.0))
+}

@@ -59,3 +59,8 @@ table their_outlook(feeling: Feeling) -> Str {
 pub fn places(journey: Journey) -> Text {
   "You are at step {journey.you()}, they are at step {journey.them()}, and the gate is at step {journey.gate()}."
 }
+
+pub fn reckoning(journey: Journey) -> Text {
+  refusals = journey.refusals.with_noun("refusal", "refusals")
+  "Both at the gate: {journey.you()} fingers each, {refusals}, {journey.tries.with_noun("try", "tries")}."
+}

@@ -11,6 +11,7 @@ import ./camera { Camera, Frame }
 import ./geometry { Point, progress }
 import ./instant { Instant }
 import ./layout { Layout }
+import ./parting
 import ./shawl { Shawl }
 import ./stains
 import ./traveler
@@ -41,7 +42,8 @@ pub fn Painter.new(frame: Frame, number: Number, journey: Journey) -> Painter {
 // Moves the camera for a frame that took this many seconds.
 pub fn Painter.follow(edit self, now: Instant, seconds: F64) {
   journey = now.scene.journey
-  target = camera.following(@frame, journey.you(), journey.them(), journey.gate())
+  near = camera.following(@frame, journey.you(), journey.them(), journey.gate())
+  target = near.toward(camera.whole_crossing(@frame, journey.gate()), parting.lift(now))
 
   // A retry is instant, so it cuts back to the start.
   part = if now.scene.event == :started { 1.0 } else { 1.0 - (-3.5 * seconds).exp() }
@@ -56,8 +58,10 @@ pub fn Painter.draw(self, pen: Pen, now: Instant) {
   origin = @camera.on_screen(@frame, Point(0.0, 0.0))
   pen.translate(origin.x, origin.y)
   pen.scale(@camera.zoom, @camera.zoom)
+  parting.draw_their_path(pen, now)
   @draw_market(pen, now)
-  @draw_their_side(pen, now)
+  @draw_shawl(pen, now)
+  blooms.draw_theirs(pen, now)
   blooms.draw_yours(pen, @layout, now)
   traveler.draw_choices(pen, @layout, now)
   traveler.draw(pen, @layout, now)
@@ -76,10 +80,17 @@ fn Painter.draw_market(self, pen: Pen, now: Instant) {
   buildings.draw(pen, @buildings, @layout)
 }
 
-fn Painter.draw_their_side(self, pen: Pen, now: Instant) {
+fn Painter.draw_shawl(self, pen: Pen, now: Instant) {
+  lift = parting.lift(now)
+  if lift == 1.0 { return }
+
   half = @frame.width / @camera.zoom / 2.0
-  cloth = Shawl { gate: @layout.gate, time: now.time, press: stains.press(now) }
+  cloth = Shawl { gate: @layout.gate, time: now.time + 5.0 * lift, press: stains.press(now) }
+  pen.save()
+  pen.translate(0, -300.0 * lift)
+  pen.global_alpha = 1.0 - lift * lift
   cloth.draw(pen, @camera.x - half, @camera.x + half)
-  blooms.draw_theirs(pen, now)
   stains.draw(pen, now)
+  parting.draw_shadow(pen, now)
+  pen.restore()
 }

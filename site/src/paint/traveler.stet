@@ -61,10 +61,16 @@ fn figure(pen: Pen, stride: F64) {
     ochre.css(1.0),
   )
   line_shape(pen, "M-8 -17Q0 -15 9 -18M-7 -22Q0 -20 8 -23", 1.3, madder.css(0.8))
-  fill_shape(pen, "M-8 -50Q0 -56 9 -52L8 -32Q0 -29 -8 -32Z", cotton.css(1.0))
+  white_cloth(pen, "M-8 -50Q0 -56 9 -52L8 -32Q0 -29 -8 -32Z")
   dot(pen, Point(1.0, -60.0), 6.6, skin)
-  fill_shape(pen, "M-6 -61L-5 -69Q1 -72 7 -69L8 -63Z", cotton.css(1.0))
+  white_cloth(pen, "M-6 -61L-5 -69Q1 -72 7 -69L8 -63Z")
   line_shape(pen, "M-5 -53Q0 -49 6 -52", 4.0, ochre.css(1.0))
+}
+
+// This is outlined so that it still shows against the shawl and the lit doorway.
+fn white_cloth(pen: Pen, shape: Str) {
+  line_shape(pen, shape, 2.0, skin)
+  fill_shape(pen, shape, cotton.css(1.0))
 }
 
 fn scarf(pen: Pen, time: F64, stride: F64) {
