@@ -93,6 +93,17 @@ main > footer p { margin: 0; font-size: clamp(16px, 1.7vw, 21px); line-height: 1
 .palm { fill: var(--cotton); }
 .cuff { stroke: var(--madder); stroke-width: 3; stroke-linecap: round; }
 
+/* The dialogs. */
+
+dialog { border: 1px solid rgb(248 234 210 / 0.22); border-top: 6px solid var(--madder); background: #2a1e3f; color: var(--cotton); }
+dialog h2 { font-size: 26px; font-weight: 400; }
+
+.crossings { padding: 0; list-style: none; }
+.crossings li { margin: 0; }
+.crossings button { display: flex; align-items: baseline; justify-content: space-between; width: 100%; padding: 8px 12px; border-radius: 8px; font-size: 19px; }
+.crossings button:hover, .crossings [aria-current="true"] { background: rgb(240 168 48 / 0.16); }
+.crossings small { color: var(--ochre); font-size: 15px; font-style: italic; }
+
 @media (hover: hover) {
   .offer:hover { border-color: var(--ochre); background: rgb(240 168 48 / 0.16); }
 }

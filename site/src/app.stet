@@ -1,9 +1,13 @@
 import icons { Icon }
+import widgets/tooltips { Tooltips }
+import ./chooser { Chooser }
 import ./hands { Offers }
 import ./play
 import ./rules/market
 import ./stage { Stage }
 import ./words
+
+var is_choosing = false
 
 view Page() {
   <main class="dark">
@@ -19,6 +23,8 @@ view Page() {
         :arrived => <Onward/>
       }
     </footer>
+    if @is_choosing { <Chooser on.close={@is_choosing = false}/> }
+    <Tooltips/>
   </main>
 }
 
@@ -31,11 +37,14 @@ view Heading() {
       <p>"{@journey.taken.size} of {@journey.leaps_to_cross()} leaps · try {@journey.tries}"</p>
     </hgroup>
     <nav aria-label="Game">
-      <button class="icon ghost" aria-label="Back to the start" on.click={play.retry()}>
-        <Icon name={icons.rotate_ccw}/>
-      </button>
+      <Tool label="Back to the start" icon={icons.rotate_ccw} on.click={play.retry()}/>
+      <Tool label="Choose a crossing" icon={icons.map} on.click={@is_choosing = true}/>
     </nav>
   </header>
+}
+
+view Tool(label: Str, icon: icons.Drawing, ...button) {
+  <button class="icon ghost" aria-label={label} data-tip={label} ...><Icon name={icon}/></button>
 }
 
 view Status() {

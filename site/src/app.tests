@@ -3,7 +3,7 @@
 //   yours   # # . # # . # # # . #
 //   theirs  # . # . . . # # . . #
 import test_tabs { css, role, wait }
-import ./helpers { are_at, hand, heading, offer, open_game, says }
+import ./helpers { are_at, choose, hand, heading, offer, open_game, says }
 
 with test_tabs
 
@@ -76,4 +76,15 @@ test "the gate gives a reckoning, and leads to the next crossing" {
   expect tab.is_visible("Both at the gate: 10 fingers each, 1 refusal, 2 tries.")
   tab.click("Back to the start")
   expect heading(tab) == ["The Greedy Wall", "0 of 4 leaps · try 1"]
+}
+
+test "a leap into your own gap is a fall, and isn't recorded as a crossing" {
+  tab = open_game()
+  choose(tab, "Tea Sellers' Row")
+  offer(tab, [2])
+  expect says(tab, "you woke a camel") and are_at(tab, 2, 3)
+  tab.press("enter")
+  expect are_at(tab, 0, 0) and heading(tab)[1] == "0 of 6 leaps · try 2"
+  tab.click("Choose a crossing")
+  expect tab.texts(css(".crossings li"))[2] == "Tea Sellers' Row"
 }

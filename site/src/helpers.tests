@@ -23,3 +23,8 @@ pub fn are_at(tab: BrowserTab, you: Int, them: Int) -> Bool {
 pub fn says(tab: BrowserTab, words: Str) -> Bool { tab.has_text(css(".told"), words) }
 
 pub fn heading(tab: BrowserTab) -> List<Text> { tab.texts(css("main > header hgroup > *")) }
+
+pub fn choose(tab: BrowserTab, name: Str) {
+  tab.click("Choose a crossing")
+  tab.click(css(".crossings button", showing: name))
+}

@@ -1,9 +1,14 @@
 // The game's state, and all that the player can do to it.
+import storage
 import ./rules/crossing { Share }
+import ./rules/ledger { Ledger }
 import ./rules/market { Number }
 import ./scene { Scene }
 
-pub var current = Scene(1)
+live saved = storage.slot("five-fingers", Ledger {})
+pub live records = @saved.value
+
+pub var current = Scene(@records.first_uncrossed())
 pub var event_began = Clock.monotonic()
 
 // The share that the player is thinking of, by pointing at it or giving it the focus.
@@ -21,8 +26,11 @@ pub fn aim_at(share: Share?) { @aim = share }
 
 pub fn offer(share: Share) {
   if @is_in_the_air or not @current.offer(share) { return }
+  if @current.journey.standing() == :arrived { record(@current.number, @current.journey.tries) }
   play_out()
 }
+
+fn record(number: Number, tries: Int) { @saved.change(it => it.record(number, tries)) }
 
 pub fn retry() {
   @current.retry()

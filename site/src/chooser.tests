@@ -1,0 +1,37 @@
+import test_tabs { css }
+import ./helpers { are_at, choose, hand, heading, offer, open_game }
+
+with test_tabs
+
+test "a crossing is remembered, even if the page is reloaded during its last leap" {
+  tab = open_game()
+  offer(tab, [3])
+  tab.click("Back to the start")
+  offer(tab, [3, 1, 4])
+  tab.click(hand(2))
+  tab.reload()
+  expect heading(tab)[0] == "The Greedy Wall"
+  tab.click("Choose a crossing")
+  expect tab.texts(css(".crossings li"))[..2]
+    == ["A Hand Under Cloth crossed in 2 tries", "The Greedy Wall"]
+}
+
+test "another crossing can be chosen in the air, and choosing the same one changes nothing" {
+  tab = open_game()
+  offer(tab, [3])
+  choose(tab, "A Hand Under Cloth")
+  expect are_at(tab, 3, 2)
+  tab.click(hand(1))
+  choose(tab, "The Last Lamp")
+  expect heading(tab) == ["The Last Lamp", "0 of 12 leaps · try 1"] and are_at(tab, 0, 0)
+}
+
+test "each night crossing opens the next" {
+  set_time_limit(120s)
+  tab = open_game()
+  choose(tab, "Night Crossing 1")
+  offer(tab, market.crossing_at(9).route.map(share => Int(share)))
+  tab.click("Choose a crossing")
+  expect tab.texts(css(".crossings li"))[8..]
+    == ["Night Crossing 1 crossed in 1 try", "Night Crossing 2"]
+}
