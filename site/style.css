@@ -17,7 +17,8 @@
 body { background: var(--ink); color: var(--cotton); }
 main { color: var(--cotton); }
 canvas { position: fixed; inset: 0; width: 100%; height: 100%; }
-button { touch-action: manipulation; }
+canvas.aiming { cursor: pointer; }
+canvas, button { touch-action: manipulation; -webkit-tap-highlight-color: transparent; }
 
 button.primary {
   min-height: 46px;

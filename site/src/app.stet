@@ -2,6 +2,7 @@ import icons { Icon }
 import widgets/tooltips { Tooltips }
 import ./chooser { Chooser }
 import ./hands { Offers }
+import ./keys
 import ./play
 import ./rules/market
 import ./stage { Stage }
@@ -10,7 +11,7 @@ import ./words
 var is_choosing = false
 
 view Page() {
-  <main class="dark">
+  <main class="dark" on.keydown={keys.press(event)}>
     <Stage/>
     <Heading/>
     <footer style.height="{stage.frame.footer()}px">

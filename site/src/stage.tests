@@ -71,3 +71,14 @@ test "at the gate there's a shadow on the cloth, and then their whole path with 
   expect steps(tab, 294.0, pixel => pixel.b > 190) == [0, 2, 3, 7, 9]
   expect not is_indigo(color(tab, 10.1, 325.0))
 }
+
+test "a click on one of your numbered steps offers that leap, and one in the sky doesn't" {
+  tab = open_game()
+  for (y, you, them) in [(150.0, 0, 0), (457.0, 3, 2)] {
+    tab.point_at(css("canvas"), 450.0, y)
+    tab.pointer_down()
+    tab.pointer_up()
+    wait(800ms)
+    expect helpers.are_at(tab, you, them)
+  }
+}

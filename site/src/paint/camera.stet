@@ -51,3 +51,7 @@ pub fn Camera.toward(self, other: Camera, part: F64) -> Camera {
 pub fn Camera.on_screen(self, frame: Frame, point: Point) -> Point {
   Point(frame.width / 2.0 + (point.x - @x) * @zoom, frame.ground() + point.y * @zoom)
 }
+
+pub fn Camera.in_picture(self, frame: Frame, pixel: Point) -> Point {
+  Point(@x + (pixel.x - frame.width / 2.0) / @zoom, (pixel.y - frame.ground()) / @zoom)
+}

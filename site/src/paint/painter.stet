@@ -23,7 +23,7 @@ pub type Painter {
   layout: Layout,
   backdrop: HTMLCanvasElement,
   buildings: HTMLCanvasElement,
-  camera: Camera,
+  pub readonly camera: Camera,
 }
 
 pub fn Painter.new(frame: Frame, number: Number, journey: Journey) -> Painter {

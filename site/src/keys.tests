@@ -1,0 +1,36 @@
+import test_tabs { wait }
+import ./helpers { are_at, hand, open_game, says }
+
+with test_tabs
+
+test "a digit makes one offer however long it's held, and R goes back to the start" {
+  tab = open_game()
+  tab.key_down("3")
+  wait(800ms)
+  tab.key_repeat("3")
+  tab.key_up("3")
+  expect are_at(tab, 3, 2) and says(tab, "Agreed.")
+  tab.press("r")
+  expect are_at(tab, 0, 0)
+}
+
+test "the arrows choose a hand and stop at each end, and Enter offers it once" {
+  tab = open_game()
+  for _ in 0..2 { tab.press("left") }
+  expect tab.is_focused(hand(1))
+  for _ in 0..5 { tab.press("right") }
+  tab.press("left")
+  tab.key_down("enter")
+  wait(800ms)
+  tab.key_repeat("enter")
+  expect are_at(tab, 3, 2) and says(tab, "Agreed.")
+}
+
+test "no offer is made from behind a dialog" {
+  tab = open_game()
+  tab.click("Choose a crossing")
+  tab.press("3")
+  tab.press("escape")
+  wait(800ms)
+  expect are_at(tab, 0, 0)
+}
