@@ -46,6 +46,19 @@ main > header p { margin: 0; color: inherit; font-size: 16px; font-style: italic
 main > header nav { display: flex; }
 main > header button { width: 42px; height: 42px; color: inherit; font-size: 20px; }
 
+.title {
+  position: fixed;
+  inset: 0 0 auto;
+  padding: 3.4vh 16px 9vh;
+  background: linear-gradient(rgb(31 22 48 / 0.6), rgb(31 22 48 / 0.35) 60%, transparent);
+  text-align: center;
+  text-shadow: 0 1px 12px rgb(31 22 48 / 0.7);
+  pointer-events: none;
+}
+
+.title h1 { margin: 0; font-size: clamp(30px, min(8.5vw, 8vh), 96px); font-weight: 400; letter-spacing: 0; line-height: 1.1; }
+.title p { margin: 4px 0 0; color: inherit; font-size: clamp(16px, 2.5vh, 24px); font-style: italic; text-wrap: balance; }
+
 /* The words and the offers, on the ground. */
 
 main > footer {
@@ -59,6 +72,7 @@ main > footer {
 }
 
 main > footer p { margin: 0; font-size: clamp(16px, 1.7vw, 21px); line-height: 1.25; text-wrap: balance; }
+.invitation { max-width: 36em; }
 .told { font-style: italic; }
 .onward { display: grid; justify-items: center; gap: 12px; }
 .onward .reckoning { color: var(--indigo); font-size: 16px; }
@@ -98,6 +112,13 @@ main > footer p { margin: 0; font-size: clamp(16px, 1.7vw, 21px); line-height: 1
 
 dialog { border: 1px solid rgb(248 234 210 / 0.22); border-top: 6px solid var(--madder); background: #2a1e3f; color: var(--cotton); }
 dialog h2 { font-size: 26px; font-weight: 400; }
+
+.instructions { width: min(640px, 100% - 24px); max-width: none; }
+.instructions h2 { outline: none; }
+.instructions p { color: inherit; line-height: 1.4; }
+.instructions .yours { color: var(--ochre); }
+.instructions .theirs { color: var(--indigo); }
+.keys { padding: 0; list-style: none; }
 
 .crossings { padding: 0; list-style: none; }
 .crossings li { margin: 0; }

@@ -1,6 +1,7 @@
 import icons { Icon }
 import widgets/tooltips { Tooltips }
 import ./chooser { Chooser }
+import ./guide { Instructions, Invitation, Title }
 import ./hands { Offers }
 import ./keys
 import ./play
@@ -8,25 +9,36 @@ import ./rules/market
 import ./stage { Stage }
 import ./words
 
-var is_choosing = false
+type Panel = chooser | instructions
+
+var panel: Panel? = none
 
 view Page() {
   <main class="dark" on.keydown={keys.press(event)}>
     <Stage/>
-    <Heading/>
+    if play.has_begun { <Heading/> } else { <Title/> }
     <footer style.height="{stage.frame.footer()}px">
-      <Status/>
-      match play.settled.standing() {
-        :bargaining => <Offers/>
-        :fallen | :stranded => <button class="primary" autofocus on.click={play.retry()}>
-          "Try again"
-        </button>
-        :arrived => <Onward/>
+      if play.has_begun {
+        <Status/>
+        <Controls/>
+      } else {
+        <Invitation on.accept={play.begin()}/>
       }
     </footer>
-    if @is_choosing { <Chooser on.close={@is_choosing = false}/> }
+    if @panel == some(:chooser) { <Chooser on.close={@panel = none}/> }
+    if @panel == some(:instructions) { <Instructions on.close={@panel = none}/> }
     <Tooltips/>
   </main>
+}
+
+view Controls() {
+  match play.settled.standing() {
+    :bargaining => <Offers/>
+    :fallen | :stranded => <button class="primary" autofocus on.click={play.retry()}>
+      "Try again"
+    </button>
+    :arrived => <Onward/>
+  }
 }
 
 view Heading() {
@@ -39,7 +51,12 @@ view Heading() {
     </hgroup>
     <nav aria-label="Game">
       <Tool label="Back to the start" icon={icons.rotate_ccw} on.click={play.retry()}/>
-      <Tool label="Choose a crossing" icon={icons.map} on.click={@is_choosing = true}/>
+      <Tool label="Choose a crossing" icon={icons.map} on.click={@panel = :chooser}/>
+      <Tool
+        label="How to play"
+        icon={icons.circle_question_mark}
+        on.click={@panel = :instructions}
+      />
     </nav>
   </header>
 }

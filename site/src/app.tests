@@ -2,7 +2,7 @@
 //   step    0 1 2 3 4 5 6 7 8 9 10
 //   yours   # # . # # . # # # . #
 //   theirs  # . # . . . # # . . #
-import test_tabs { css, role, wait }
+import test_tabs { css, open_tab, role, wait }
 import ./helpers { are_at, choose, hand, heading, offer, open_game, says }
 
 with test_tabs
@@ -87,4 +87,15 @@ test "a leap into your own gap is a fall, and isn't recorded as a crossing" {
   expect are_at(tab, 0, 0) and heading(tab)[1] == "0 of 6 leaps · try 2"
   tab.click("Choose a crossing")
   expect tab.texts(css(".crossings li"))[2] == "Tea Sellers' Row"
+}
+
+test "an offer from the title begins the game, and the instructions open and close" {
+  tab = open_tab("/")
+  expect tab.texts(css("h1")) == ["Five Fingers Between Us"]
+  tab.press("3")
+  expect tab.texts(css("h1")) == ["A Hand Under Cloth"] and says(tab, "They clasp your hand.")
+  tab.click("How to play")
+  expect tab.has_text(role(:dialog), "Reach the gate together")
+  tab.click("Close")
+  expect tab.count(role(:dialog)) == 0
 }

@@ -10,6 +10,7 @@ test "a crossing is remembered, even if the page is reloaded during its last lea
   offer(tab, [3, 1, 4])
   tab.click(hand(2))
   tab.reload()
+  tab.click("Take their hand")
   expect heading(tab)[0] == "The Greedy Wall"
   tab.click("Choose a crossing")
   expect tab.texts(css(".crossings li"))[..2]

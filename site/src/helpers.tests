@@ -3,6 +3,7 @@ import test_tabs { BrowserTab, css, open_tab, wait }
 pub fn open_game() -> BrowserTab {
   tab = open_tab("/")
   tab.set_frame_rate(4)
+  tab.click("Take their hand")
   tab
 }
 

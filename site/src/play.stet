@@ -8,6 +8,7 @@ import ./scene { Scene }
 live saved = storage.slot("five-fingers", Ledger {})
 pub live records = @saved.value
 
+pub var has_begun = false
 pub var current = Scene(@records.first_uncrossed())
 pub var event_began = Clock.monotonic()
 
@@ -22,9 +23,13 @@ pub live settled = if @is_playing_out { @current.before } else { @current.journe
 
 pub fn seconds_since(start: MonotonicTime) -> F64 { F64((Clock.monotonic() - start).ms()) / 1000.0 }
 
+pub fn begin() { @has_begun = true }
+
 pub fn aim_at(share: Share?) { @aim = share }
 
+// The path is already showing under the title, so an offer there begins the game too.
 pub fn offer(share: Share) {
+  begin()
   if @is_in_the_air or not @current.offer(share) { return }
   if @current.journey.standing() == :arrived { record(@current.number, @current.journey.tries) }
   play_out()
