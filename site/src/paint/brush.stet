@@ -7,16 +7,6 @@ import ./pigments { Pigment }
 
 pub type Pen = CanvasRenderingContext2D
 
-// A canvas that's off the page, for what's painted once and then copied in each frame.
-pub fn new_sheet(width: F64, height: F64, sharpness: F64) -> Pen {
-  canvas = document.create_element("canvas")
-  canvas.width = max(width * sharpness, 1.0)
-  canvas.height = max(height * sharpness, 1.0)
-  pen = canvas.get_context("2d") else panic("a new canvas has no 2D context")
-  pen.scale(sharpness, sharpness)
-  pen
-}
-
 pub fn between(edit rng: Rng, low: F64, high: F64) -> F64 { mix(low, high, rng.float()) }
 
 pub fn box(left: F64, top: F64, right: F64, bottom: F64) -> List<Point> {
@@ -147,23 +137,4 @@ fn roughened(edit rng: Rng, outline: [Point], bleed: F64) -> List<Point> {
   }
 
   points
-}
-
-// The tooth of the paper, which shows through whatever has been painted on a sheet.
-pub fn granulate(pen: Pen, edit rng: Rng) {
-  size = 160.0
-  tile = new_sheet(size, size, 1.0)
-  for color in ["rgb(255 240 220 / 0.06)", "rgb(30 15 50 / 0.06)"] {
-    tile.fill_style = color
-    for _ in 0..2200 {
-      tile.fill_rect(size * rng.float(), size * rng.float(), 1.7, 1.4)
-    }
-  }
-
-  pen.save()
-  pen.reset_transform()
-  pen.global_composite_operation = :source_atop
-  pen.fill_style = pen.create_pattern(tile.canvas, "repeat") else panic("a canvas makes no pattern")
-  pen.fill_rect(0, 0, pen.canvas.width, pen.canvas.height)
-  pen.restore()
 }

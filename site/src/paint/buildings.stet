@@ -5,16 +5,14 @@ import ./brush { Pen, between, blot, box, graded, line, wash }
 import ./geometry { Point, mix, step_width, x_of }
 import ./layout { Layout, Terrace, gate_floor, their_floor }
 import ./pigments { Pigment, cotton, ink, lamplight, madder, plum, sand, umber }
+import ./sheet { Sheet }
 
-const margin = 120.0
-const sheet_top = -480.0
-const sheet_height = 510.0
 const awning_dyes: List<Pigment> = [madder, Pigment(0x3f8478), Pigment(0xc9643c)]
 
-pub fn paint(layout: Layout) -> HTMLCanvasElement {
+pub fn paint(layout: Layout) -> Sheet {
   var rng = random.new(layout.gate)
-  pen = brush.new_sheet(sheet_width(layout), sheet_height, 2.0)
-  pen.translate(margin, -sheet_top)
+  sheet = Sheet(Point(-60.0, -480.0), Point(x_of(layout.gate) + 120.0, 30.0))
+  pen = sheet.pen
   gatehouse(pen, edit rng, x_of(layout.gate))
   for terrace in layout.terraces {
     left = x_of(terrace.first) - step_width * 0.45
@@ -26,15 +24,9 @@ pub fn paint(layout: Layout) -> HTMLCanvasElement {
     }
   }
 
-  brush.granulate(pen, edit rng)
-  pen.canvas
+  sheet.granulate(edit rng)
+  sheet
 }
-
-pub fn draw(pen: Pen, sheet: HTMLCanvasElement, layout: Layout) {
-  pen.draw_image(sheet, -margin, sheet_top, sheet_width(layout), sheet_height)
-}
-
-fn sheet_width(layout: Layout) -> F64 { x_of(layout.gate) + 2.0 * margin }
 
 fn wall(pen: Pen, edit rng: Rng, left: F64, right: F64, top: F64, plaster: Pigment) {
   shadow = [

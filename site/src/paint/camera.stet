@@ -1,5 +1,5 @@
 // What part of the market the window shows.
-import ./geometry { Point, mix, step_width, x_of }
+import ./geometry { Point, Span, mix, step_width, x_of }
 
 // How much of the picture, from the ground up, a wide window shows.
 const scene_height = 620.0
@@ -46,6 +46,11 @@ fn fitting(frame: Frame, left: F64, right: F64) -> Camera {
 
 pub fn Camera.toward(self, other: Camera, part: F64) -> Camera {
   Camera { x: mix(@x, other.x, part), zoom: mix(@zoom, other.zoom, part) }
+}
+
+pub fn Camera.seen(self, frame: Frame) -> Span {
+  half = frame.width / @zoom / 2.0
+  Span { left: @x - half, right: @x + half }
 }
 
 pub fn Camera.on_screen(self, frame: Frame, point: Point) -> Point {

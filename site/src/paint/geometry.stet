@@ -10,6 +10,11 @@ pub fn Point.toward(self, other: Point, part: F64) -> Point {
   Point(mix(@x, other.x, part), mix(@y, other.y, part))
 }
 
+// A stretch of the picture from left to right.
+pub data Span { left: F64, right: F64 }
+
+pub fn Span.is_near(self, x: F64, margin: F64) -> Bool { @left - margin < x < @right + margin }
+
 pub fn x_of(step: Int) -> F64 { F64(step) * step_width }
 
 pub fn mix(from: F64, to: F64, part: F64) -> F64 { from + (to - from) * part }

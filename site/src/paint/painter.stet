@@ -2,7 +2,6 @@
 import browser
 import ../rules/journey { Journey }
 import ../rules/market { Number }
-import ./backdrop
 import ./blooms
 import ./brush { Pen }
 import ./buildings
@@ -10,9 +9,13 @@ import ./camels
 import ./camera { Camera, Frame }
 import ./geometry { Point, progress }
 import ./instant { Instant }
+import ./land
 import ./layout { Layout }
 import ./parting
+import ./pigments { Dusk, ink }
 import ./shawl { Shawl }
+import ./sheet { Sheet }
+import ./sky { Sky }
 import ./stains
 import ./traveler
 
@@ -21,19 +24,21 @@ pub type Painter {
   pub readonly frame: Frame,
   pub readonly number: Number,
   layout: Layout,
-  backdrop: HTMLCanvasElement,
-  buildings: HTMLCanvasElement,
+  sky: Sky,
+  land: Sheet,
+  buildings: Sheet,
   pub readonly camera: Camera,
 }
 
 pub fn Painter.new(frame: Frame, number: Number, journey: Journey) -> Painter {
   layout = Layout(journey, number)
-  dusk = progress(F64(number), 1.0, F64(market.chapters.size))
+  dusk = Dusk { depth: progress(F64(number), 1.0, F64(market.chapters.size)) }
   Painter {
     frame,
     number,
     layout,
-    backdrop: backdrop.paint(frame, dusk),
+    sky: Sky(frame, dusk),
+    land: land.paint(dusk),
     buildings: buildings.paint(layout),
     camera: camera.following(frame, journey.you(), journey.them(), journey.gate()),
   }
@@ -53,11 +58,14 @@ pub fn Painter.follow(edit self, now: Instant, seconds: F64) {
 pub fn Painter.draw(self, pen: Pen, now: Instant) {
   pen.save()
   pen.scale(F64(pen.canvas.width) / @frame.width, F64(pen.canvas.height) / @frame.height)
-  pen.draw_image(@backdrop, 0, 0, @frame.width, @frame.height)
+  @sky.draw(pen, @frame, @camera)
+  pen.fill_style = ink.css(1.0)
+  pen.fill_rect(0, @frame.ground(), @frame.width, @frame.footer())
 
   origin = @camera.on_screen(@frame, Point(0.0, 0.0))
   pen.translate(origin.x, origin.y)
   pen.scale(@camera.zoom, @camera.zoom)
+  land.draw(pen, @land, @camera.seen(@frame))
   parting.draw_their_path(pen, now)
   @draw_market(pen, now)
   @draw_shawl(pen, now)
@@ -77,19 +85,18 @@ fn Painter.draw_market(self, pen: Pen, now: Instant) {
   }
 
   camels.draw(pen, @layout, now.time, journey.you(), wakefulness)
-  buildings.draw(pen, @buildings, @layout)
+  @buildings.stamp(pen)
 }
 
 fn Painter.draw_shawl(self, pen: Pen, now: Instant) {
   lift = parting.lift(now)
   if lift == 1.0 { return }
 
-  half = @frame.width / @camera.zoom / 2.0
   cloth = Shawl { gate: @layout.gate, time: now.time + 5.0 * lift, press: stains.press(now) }
   pen.save()
   pen.translate(0, -300.0 * lift)
   pen.global_alpha = 1.0 - lift * lift
-  cloth.draw(pen, @camera.x - half, @camera.x + half)
+  cloth.draw(pen, @camera.seen(@frame))
   stains.draw(pen, now)
   parting.draw_shadow(pen, now)
   pen.restore()

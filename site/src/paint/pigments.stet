@@ -19,6 +19,13 @@ pub fn Pigment.css(self, opacity: F64) -> Text {
   "rgb({@red.to_fixed(0)} {@green.to_fixed(0)} {@blue.to_fixed(0)} / {opacity.to_fixed(3)})"
 }
 
+// `depth` goes from 0 at sunset to 1 at nightfall.
+pub data Dusk { depth: F64 }
+
+pub fn Dusk.tint(self, sunset: Int, nightfall: Int) -> Pigment {
+  Pigment(sunset).mixed(Pigment(nightfall), @depth)
+}
+
 // Ochre is always yours, and indigo is always theirs.
 pub const ochre = Pigment(0xf0a830)
 pub const indigo = Pigment(0x27349a)

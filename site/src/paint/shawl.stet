@@ -1,7 +1,7 @@
 // The long shawl that hides the second path.
 import browser
 import ./brush { Pen, line }
-import ./geometry { Point, ease, mix, progress, x_of }
+import ./geometry { Point, Span, ease, mix, progress, x_of }
 import ./pigments { Pigment, cotton, madder, ochre, plum, sand }
 
 const top_hem = -404.0
@@ -35,12 +35,11 @@ fn Shawl.band(self, threads: [F64], top: F64, bottom: F64) -> List<Point> {
   @along(threads, top) + @along(threads, bottom).reversed()
 }
 
-// Draws as much of the shawl as lies between `from` and `to`.
-pub fn Shawl.draw(self, pen: Pen, from: F64, to: F64) {
+pub fn Shawl.draw(self, pen: Pen, seen: Span) {
   count = ((@right() - @left()) / thread_spacing).to_int_clamped()
   threads = List
     .filled_by(count + 1, i => @left() + thread_spacing * F64(i))
-    .filter(x => from - 40.0 < x < to + 40.0)
+    .filter(x => seen.is_near(x, 200.0))
 
   brush.fill(pen, @band(threads, 0.5, 1.1), plum.css(0.16))
   brush.follow(pen, @band(threads, 0.0, 1.0))
