@@ -1,9 +1,10 @@
 // The camels, who sleep wherever there's no wall.
 import browser
 import ./brush { Pen, fill_shape, graded, line_shape }
-import ./geometry { Point, mix, x_of }
+import ./geometry { Point, Span, mix, x_of }
 import ./layout { Layout }
 import ./pigments { Pigment, cotton, ink, madder, plum }
+import ./sheet { Sheet }
 
 const body =
   "M-42 0C-51 -8 -49 -23 -38 -29C-27 -35 -21 -55 -6 -55C8 -55 13 -40 23 -33C33 -27 36 -12 32 0Z"
@@ -20,45 +21,67 @@ const daubs: List<Text> = [
   "M-13 -29l5 -10l5 10",
 ]
 
-// The camel at the step `disturbed` lifts her head, by `wakefulness` from 0 to 1.
-pub fn draw(pen: Pen, layout: Layout, time: F64, disturbed: Int, wakefulness: F64) {
-  for step in -4..=layout.gate + 5 {
-    if step.floor_mod(3) != 0 {
-      place(pen, Point(x_of(step) + 40.0, -30.0), 0.48, step * 7, time, 0.0)
-    }
-  }
+const kinds = 7
 
-  for step in -4..=layout.gate + 5 {
-    if step == layout.gate or layout.terrace_at(step)?.is_roof == some(false) { continue }
-    place(
-      pen,
-      Point(x_of(step), 2.0),
-      0.84,
-      step,
-      time,
-      if step == disturbed { wakefulness } else { 0.0 },
-    )
+// Each kind of sleeping camel is painted once, near and far.
+pub type Herd { near: List<Sheet>, far: List<Sheet> }
+
+// The camel that you've landed on, who lifts her head as `wakefulness` goes from 0 to 1.
+pub data Waking { step: Int, wakefulness: F64 }
+
+pub fn Herd.new() -> Herd {
+  Herd {
+    near: List.filled_by(kinds, kind => sleeper(kind, 0.0)),
+    far: List.filled_by(kinds, kind => sleeper(kind, 0.55)),
   }
 }
 
-fn place(pen: Pen, at: Point, size: F64, seed: Int, time: F64, wakefulness: F64) {
-  quirk = (F64(seed) * 12.9).sin()
-  breath = (time * 1.1 + quirk * 9.0).sin()
-  facing = if seed.floor_mod(7) < 4 { 1.0 } else { -1.0 }
+pub fn Herd.draw(self, pen: Pen, layout: Layout, seen: Span, time: F64, waking: Waking?) {
+  steps =
+    List.filled_by(layout.gate + 10, i => i - 4).filter(step => seen.is_near(x_of(step), 90.0))
+  for step in steps.filter(it => it % 3 != 0) {
+    @far[(step * 3).floor_mod(kinds)].stamp(pen, x: x_of(step) + 40.0, y: -30.0)
+  }
 
-  // The smaller ones are farther off, and so deeper in the haze.
-  coat = Pigment(0xd8a878).mixed(Pigment(0xa06e50), quirk.abs()).mixed(plum, (0.92 - size) * 1.3)
-  pen.save()
-  pen.translate(at.x - 6.0 * facing, at.y)
-  pen.scale(size * facing * 0.84, size * (1.0 + 0.02 * breath))
-  camel(
-    pen,
-    coat,
-    daubs[seed.floor_mod(daubs.size)],
-    mix(0.2 + 0.25 * quirk + 0.03 * breath, -0.3, wakefulness),
-    wakefulness > 0.3,
-  )
-  pen.restore()
+  for step in steps.filter(it => has_camel(layout, it)) {
+    breath = (time * 1.1 + F64(step) * 2.4).sin()
+    pen.save()
+    pen.translate(x_of(step), 4.0 + 4.0 * (F64(step) * 2.9).sin())
+    pen.scale(1, 1.0 + 0.025 * breath)
+    if waking is some(woken) and woken.step == step {
+      pose(pen, step.floor_mod(kinds), 0.0, woken.wakefulness)
+    } else {
+      @near[step.floor_mod(kinds)].stamp(pen)
+    }
+
+    pen.restore()
+  }
+}
+
+// Every gap has a camel to fall on, and some of the roofs have one beneath them.
+fn has_camel(layout: Layout, step: Int) -> Bool {
+  terrace = layout.terrace_at(step) else return step != layout.gate
+  terrace.is_roof and step != terrace.first
+}
+
+fn sleeper(kind: Int, distance: F64) -> Sheet {
+  sheet = Sheet(Point(-70.0, -64.0), Point(70.0, 8.0))
+  pose(sheet.pen, kind, distance, 0.0)
+  sheet
+}
+
+// `distance`, from 0 to 1, makes a camel smaller and hazier.
+fn pose(pen: Pen, kind: Int, distance: F64, wakefulness: F64) {
+  quirk = (F64(kind) * 2.1).sin()
+  size = mix(0.86, 0.2, distance)
+  facing = if kind < 4 { 1.0 } else { -1.0 }
+  coat = Pigment(0xd8a878)
+    .mixed(Pigment(0x966448), F64(kind * 3 % kinds) / F64(kinds))
+    .mixed(plum, 0.08 + distance)
+  droop = mix(0.12 + 0.2 * quirk, -0.35, wakefulness)
+  pen.scale(size * facing * 0.8, size)
+  pen.translate(-14, 0)
+  camel(pen, coat, daubs[kind % daubs.size], droop, wakefulness > 0.3)
 }
 
 fn camel(pen: Pen, coat: Pigment, daub: Str, droop: F64, is_awake: Bool) {

@@ -2,10 +2,10 @@
 import browser
 import ../rules/journey { Journey }
 import ../rules/market { Number }
-import ./blooms
+import ./blooms { Blooms }
 import ./brush { Pen }
 import ./buildings
-import ./camels
+import ./camels { Herd, Waking }
 import ./camera { Camera, Frame }
 import ./geometry { Point, progress }
 import ./instant { Instant }
@@ -27,6 +27,8 @@ pub type Painter {
   sky: Sky,
   land: Sheet,
   buildings: Sheet,
+  herd: Herd,
+  blooms: Blooms,
   pub readonly camera: Camera,
 }
 
@@ -40,6 +42,8 @@ pub fn Painter.new(frame: Frame, number: Number, journey: Journey) -> Painter {
     sky: Sky(frame, dusk),
     land: land.paint(dusk),
     buildings: buildings.paint(layout),
+    herd: Herd(),
+    blooms: Blooms(),
     camera: camera.following(frame, journey.you(), journey.them(), journey.gate()),
   }
 }
@@ -55,7 +59,7 @@ pub fn Painter.follow(edit self, now: Instant, seconds: F64) {
   @camera = @camera.toward(target, part)
 }
 
-pub fn Painter.draw(self, pen: Pen, now: Instant) {
+pub fn Painter.draw(edit self, pen: Pen, now: Instant) {
   pen.save()
   pen.scale(F64(pen.canvas.width) / @frame.width, F64(pen.canvas.height) / @frame.height)
   @sky.draw(pen, @frame, @camera)
@@ -69,8 +73,7 @@ pub fn Painter.draw(self, pen: Pen, now: Instant) {
   parting.draw_their_path(pen, now)
   @draw_market(pen, now)
   @draw_shawl(pen, now)
-  blooms.draw_theirs(pen, now)
-  blooms.draw_yours(pen, @layout, now)
+  @blooms.draw(pen, @layout, now)
   traveler.draw_choices(pen, @layout, now)
   traveler.draw(pen, @layout, now)
   pen.restore()
@@ -78,13 +81,9 @@ pub fn Painter.draw(self, pen: Pen, now: Instant) {
 
 fn Painter.draw_market(self, pen: Pen, now: Instant) {
   journey = now.scene.journey
-  wakefulness = if journey.standing() == :fallen {
-    progress(now.since_landing(), 0.0, 0.2)
-  } else {
-    0.0
-  }
-
-  camels.draw(pen, @layout, now.time, journey.you(), wakefulness)
+  woken = Waking { step: journey.you(), wakefulness: progress(now.since_landing(), 0.0, 0.2) }
+  waking = if journey.standing() == :fallen { some(woken) } else { none }
+  @herd.draw(pen, @layout, @camera.seen(@frame), now.time, waking)
   @buildings.stamp(pen)
 }
 
@@ -97,7 +96,7 @@ fn Painter.draw_shawl(self, pen: Pen, now: Instant) {
   pen.translate(0, -300.0 * lift)
   pen.global_alpha = 1.0 - lift * lift
   cloth.draw(pen, @camera.seen(@frame))
-  stains.draw(pen, now)
+  stains.draw(pen, now, @camera.seen(@frame))
   parting.draw_shadow(pen, now)
   pen.restore()
 }

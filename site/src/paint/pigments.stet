@@ -16,7 +16,7 @@ pub fn Pigment.mixed(self, other: Pigment, part: F64) -> Pigment {
 
 // The pigment as a CSS color, thinned to this opacity.
 pub fn Pigment.css(self, opacity: F64) -> Text {
-  "rgb({@red.to_fixed(0)} {@green.to_fixed(0)} {@blue.to_fixed(0)} / {opacity.to_fixed(3)})"
+  "rgb({@red.to_int_clamped()} {@green.to_int_clamped()} {@blue.to_int_clamped()} / {opacity.to_fixed(3)})"
 }
 
 // `depth` goes from 0 at sunset to 1 at nightfall.

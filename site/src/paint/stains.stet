@@ -4,7 +4,7 @@ import math { pi }
 import ../rules/crossing { rest }
 import ../scene { clasp_time, landing_time, pulse_time }
 import ./brush { Pen, blot, dot, glow, line_shape }
-import ./geometry { Point, ease_out, progress, x_of }
+import ./geometry { Point, Span, ease_out, progress, x_of }
 import ./instant { Arc, Instant }
 import ./layout { their_spot }
 import ./pigments { indigo, madder, plum }
@@ -32,8 +32,11 @@ pub fn press(now: Instant) -> Press {
   }
 }
 
-pub fn draw(pen: Pen, now: Instant) {
-  for step in 0..=now.scene.journey.gate() { stain(pen, now, step) }
+pub fn draw(pen: Pen, now: Instant, seen: Span) {
+  for step in 0..=now.scene.journey.gate() {
+    if seen.is_near(x_of(step), 50.0) { stain(pen, now, step) }
+  }
+
   if now.scene.event is :refused(pulses) {
     for pulse in 1..=pulses {
       ripple(pen, hand_spot(now.scene.journey.them() + pulse), now.age - pulse_time(pulse))
@@ -89,16 +92,8 @@ fn soaked_in(now: Instant, step: Int) -> F64 {
 
 fn ledge(pen: Pen, spot: Point, soaked: F64) {
   for layer in 0..3 {
-    center = Point(spot.x, spot.y + 7.0 + F64(layer))
-    blot(
-      pen,
-      center,
-      7.0 + F64(layer),
-      spot.x + F64(layer * 2),
-      indigo,
-      0.25 * soaked,
-      stretch: 3.7,
-    )
+    (radius, seed) = (7.0 + F64(layer), spot.x + F64(layer * 2))
+    blot(pen, Point(spot.x, spot.y + radius), radius, seed, indigo, 0.25 * soaked, stretch: 3.7)
   }
 
   line_shape(pen, "M{spot.x - 31.0} {spot.y + 2.0}q31 -2 62 0", 4.5, indigo.css(0.85 * soaked))
