@@ -14,11 +14,11 @@
   --radius: 12px;
 }
 
-body { background: var(--ink); color: var(--cotton); }
+body { background: var(--ink); -webkit-tap-highlight-color: transparent; }
 main { color: var(--cotton); }
-canvas { position: fixed; inset: 0; width: 100%; height: 100%; }
+canvas { position: fixed; inset: 0; width: 100%; height: 100%; touch-action: none; }
 canvas.aiming { cursor: pointer; }
-canvas, button { touch-action: manipulation; -webkit-tap-highlight-color: transparent; }
+button { touch-action: manipulation; }
 
 button.primary {
   min-height: 46px;
@@ -45,6 +45,7 @@ main > header h1 { margin: 0; font-size: clamp(19px, 2.4vw, 28px); font-weight: 
 main > header p { margin: 0; color: inherit; font-size: 16px; font-style: italic; }
 main > header nav { display: flex; }
 main > header button { width: 42px; height: 42px; color: inherit; font-size: 20px; }
+main > header [aria-pressed="true"] { background: rgb(240 168 48 / 0.3); }
 
 .title {
   position: fixed;
@@ -118,7 +119,8 @@ dialog h2 { font-size: 26px; font-weight: 400; }
 .instructions p { color: inherit; line-height: 1.4; }
 .instructions .yours { color: var(--ochre); }
 .instructions .theirs { color: var(--indigo); }
-.keys { padding: 0; list-style: none; }
+.keys { display: grid; gap: 4px; padding: 0; list-style: none; }
+.keys kbd kbd { border-color: rgb(248 234 210 / 0.45); border-radius: 5px; color: var(--cotton); }
 
 .crossings { padding: 0; list-style: none; }
 .crossings li { margin: 0; }

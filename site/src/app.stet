@@ -51,6 +51,12 @@ view Heading() {
     </hgroup>
     <nav aria-label="Game">
       <Tool label="Back to the start" icon={icons.rotate_ccw} on.click={play.retry()}/>
+      <Tool
+        label="See the whole crossing"
+        icon={icons.binoculars}
+        aria-pressed={play.gaze == :whole_crossing}
+        on.click={play.toggle_whole_crossing()}
+      />
       <Tool label="Choose a crossing" icon={icons.map} on.click={@panel = :chooser}/>
       <Tool
         label="How to play"

@@ -99,3 +99,16 @@ test "an offer from the title begins the game, and the instructions open and clo
   tab.click("Close")
   expect tab.count(role(:dialog)) == 0
 }
+
+test "the words and the offers fit a phone, either way up" {
+  tab = open_game()
+  tab.click(hand(4))
+  for (width, height) in [(340, 640), (740, 340)] {
+    tab.resize(width, height)
+    wait(300ms)
+    expect not tab.bounding_box(css(".told")).overlaps(tab.bounding_box(css(".offers")))
+    for box in tab.bounding_boxes(css("button, .told, h1")) {
+      expect box.x >= 0.0 and box.x + box.width <= F64(width) and box.y + box.height <= F64(height)
+    }
+  }
+}

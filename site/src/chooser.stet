@@ -29,6 +29,6 @@ pub view Chooser(on.close) {
         </li>
       }
     </ol>
-    <button on.click={on.close()}>"Close"</button>
+    <button class="primary" on.click={on.close()}>"Close"</button>
   </Dialog>
 }

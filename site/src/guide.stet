@@ -29,7 +29,7 @@ pub view Instructions(on.close) {
       "If they can land, they clasp your hand and you both jump at once. They can't see your path, so don't offer a leap that drops you."
     </p>
     <p>
-      "If they would fall, they squeeze back, with a pulse for each finger that they want. They ask for the nearest leap that they can land, and the shorter of two as near."
+      "If they would fall, they squeeze back, with a pulse for each finger that they want. Of the leaps that they can land, they ask for the one closest to your offer, or the shorter if two are as close."
     </p>
     <p>
       "The handprint shows where they are. An indigo stain is footing that you've felt, and a red cross is a gap. The marks stay when you try again."
@@ -45,7 +45,8 @@ pub view Instructions(on.close) {
         " offers"
       </li>
       <li><KeyCaps keys="r"/> " goes back to the start"</li>
+      <li><KeyCaps keys="v"/> " shows the whole crossing. You can also drag to look along it."</li>
     </ul>
-    <button on.click={on.close()}>"Close"</button>
+    <button class="primary" on.click={on.close()}>"Close"</button>
   </Dialog>
 }

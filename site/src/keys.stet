@@ -3,7 +3,7 @@ import widgets/shortcuts { Command, Listener }
 import ./play
 import ./rules/crossing { Share }
 
-type Wish = offer(Share) | aim_nearer | aim_farther | retry
+type Wish = offer(Share) | aim_nearer | aim_farther | retry | look
 
 const commands: List<Command<Wish>> = [
   Command { id: :offer(1), label: "Take 1", keys: "1" },
@@ -13,6 +13,7 @@ const commands: List<Command<Wish>> = [
   Command { id: :aim_nearer, label: "Aim nearer", keys: "left" },
   Command { id: :aim_farther, label: "Aim farther", keys: "right" },
   Command { id: :retry, label: "Back to the start", keys: "r" },
+  Command { id: :look, label: "See the whole crossing", keys: "v" },
 ]
 
 var listener = Listener()
@@ -30,6 +31,7 @@ pub fn press(event: KeyEvent) {
     :aim_nearer => focus_on(max((play.aim else 1) - 1, 1))
     :aim_farther => focus_on(if play.aim is some(aim) { min(aim + 1, 4) } else { 1 })
     :retry => play.retry()
+    :look => play.toggle_whole_crossing()
   }
 }
 

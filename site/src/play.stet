@@ -1,5 +1,6 @@
 // The game's state, and all that the player can do to it.
 import storage
+import ./paint/camera { Gaze }
 import ./rules/crossing { Share }
 import ./rules/ledger { Ledger }
 import ./rules/market { Number }
@@ -14,6 +15,7 @@ pub var event_began = Clock.monotonic()
 
 // The share that the player is thinking of, by pointing at it or giving it the focus.
 pub var aim: Share? = none
+pub var gaze = Gaze.travelers
 
 pub live is_playing_out = play_out.running
 pub live is_in_the_air = @is_playing_out and @current.event is :leapt(_)
@@ -26,6 +28,12 @@ pub fn seconds_since(start: MonotonicTime) -> F64 { F64((Clock.monotonic() - sta
 pub fn begin() { @has_begun = true }
 
 pub fn aim_at(share: Share?) { @aim = share }
+
+pub fn look(wanted: Gaze) { @gaze = wanted }
+
+pub fn toggle_whole_crossing() {
+  @gaze = if @gaze == :whole_crossing { :travelers } else { :whole_crossing }
+}
 
 // The path is already showing under the title, so an offer there begins the game too.
 pub fn offer(share: Share) {
@@ -52,6 +60,7 @@ pub fn open(number: Number) {
 action play_out() {
   restart if running
 
+  if @gaze is :dragged_to(_) { @gaze = :travelers }
   @event_began = Clock.monotonic()
   await sleep(Duration.from_ms((@current.event.seconds() * 1000.0).to_int_clamped(0, 10_000)))
 }

@@ -1,50 +1,73 @@
 // The canvas, which fills the window.
 import browser
-import ./paint/painter { Painter }
+import extra/gestures { Pointers, Taps }
+import ./paint/camera { Camera, Frame }
+import ./paint/geometry { Point, step_width, x_of }
 import ./paint/instant { Instant }
+import ./paint/painter { Painter }
 import ./play
 import ./rules/crossing { Share }
 import ./words
-import ./paint/camera { Camera, Frame }
-import ./paint/geometry { Point, step_width }
 
 pub var frame = window_frame()
 var opened = Clock.monotonic()
 var last_camera = Camera { x: 0.0, zoom: 1.0 }
+var pointers = Pointers()
+var taps = Taps()
 
 fn window_frame() -> Frame {
   (width, height) = Window.size()
   Frame { width: F64(max(width, 1)), height: F64(max(height, 1)) }
 }
 
+fn prefers_stillness() -> Bool { Window.matches_media("(prefers-reduced-motion: reduce)") }
+
 fn animate(canvas: HTMLCanvasElement) {
   pen = canvas.get_context("2d") else return
-  loop {
-    @frame = window_frame()
-    sharpness = min(window.device_pixel_ratio, 2.0)
-    canvas.width = @frame.width * sharpness
-    canvas.height = @frame.height * sharpness
-    await paint_until_changed(pen)
-  }
+  fit_to_window(canvas)
+  loop { await paint_crossing(pen) }
 }
 
-// Draws frames until the window's size or the crossing changes, which takes a new Painter.
-fn paint_until_changed(pen: CanvasRenderingContext2D) {
+fn fit_to_window(canvas: HTMLCanvasElement) {
+  @frame = window_frame()
+  sharpness = min(window.device_pixel_ratio, 2.0)
+  canvas.width = @frame.width * sharpness
+  canvas.height = @frame.height * sharpness
+}
+
+// Draws frames until another crossing is opened.
+fn paint_crossing(pen: CanvasRenderingContext2D) {
   var painter = Painter(@frame, play.current.number, play.current.journey)
-  var last_frame = Clock.monotonic()
-  while painter.frame == window_frame() and painter.number == play.current.number {
-    now = Instant {
-      scene: play.current,
-      time: play.seconds_since(@opened),
-      age: play.seconds_since(play.event_began),
-      aim: play.aim,
+  var last_frame = Clock.monotonic(), leaps_drawn = 0
+  while painter.number == play.current.number {
+    now = this_instant()
+    if painter.frame != window_frame() {
+      fit_to_window(pen.canvas)
+      painter.resize(@frame, now)
     }
 
-    painter.follow(now, play.seconds_since(last_frame))
+    // The camera glides, except that a retry is instant and a drag keeps up with the finger.
+    has_retried = now.scene.journey.taken.size < leaps_drawn
+    cuts = has_retried or now.gaze is :dragged_to(_) or prefers_stillness()
+    painter.follow(
+      now,
+      if cuts { 1.0 } else { 1.0 - (-3.5 * play.seconds_since(last_frame)).exp() },
+    )
     last_frame = Clock.monotonic()
     painter.draw(pen, now)
     @last_camera = painter.camera
+    leaps_drawn = now.scene.journey.taken.size
     _ = await Window.next_frame()
+  }
+}
+
+fn this_instant() -> Instant {
+  Instant {
+    scene: play.current,
+    time: if prefers_stillness() { 0.0 } else { play.seconds_since(@opened) },
+    age: play.seconds_since(play.event_began),
+    aim: play.aim,
+    gaze: play.gaze,
   }
 }
 
@@ -55,14 +78,32 @@ fn share_under(event: PointerEvent) -> Share? {
   Share.of((point.x / step_width).round().to_int_clamped() - play.current.journey.you())
 }
 
+fn drag_by(pixels: F64) {
+  from = if play.gaze is :dragged_to(x) { x } else { @last_camera.x }
+  to = from - pixels / @last_camera.zoom
+  play.look(:dragged_to(to.clamp(0.0, x_of(play.current.journey.gate()))))
+}
+
+fn move_pointer(event: PointerEvent) {
+  if @pointers.move(event) is some(motion) { drag_by(motion.dx) }
+  play.aim_at(share_under(event))
+}
+
+fn lift_pointer(event: PointerEvent) {
+  is_single_tap = @pointers.lift(event) and event.button == 0 and not @taps.is_double(event)
+  if is_single_tap and share_under(event) is some(share) { play.offer(share) }
+}
+
 pub view Stage() {
   <canvas
     role="img"
     aria-label={words.places(play.settled)}
     class.aiming={play.aim is not none}
-    on.pointermove={play.aim_at(share_under(event))}
+    on.pointerdown={@pointers.press(event)}
+    on.pointermove={move_pointer(event)}
+    on.pointerup={lift_pointer(event)}
+    on.pointercancel={@pointers.cancel(event)}
     on.pointerleave={play.aim_at(none)}
-    on.click={if share_under(event) is some(share) and event.click_count != 2 { play.offer(share) }}
     on.mount={await animate(element)}
   ></canvas>
 }

@@ -82,3 +82,36 @@ test "a click on one of your numbered steps offers that leap, and one in the sky
     expect helpers.are_at(tab, you, them)
   }
 }
+
+test "a drag looks along the path and offers nothing, and the next offer looks back" {
+  tab = open_game()
+
+  // This begins on step 3, and goes one step to the right.
+  tab.point_at(css("canvas"), 476.0, 457.0)
+  tab.pointer_down()
+  tab.point_at(css("canvas"), 558.0, 457.0)
+  wait(300ms)
+  tab.pointer_up()
+  expect footing(tab) == [1] and helpers.says(tab, "How many")
+  tab.click(hand(4))
+  wait(2s)
+  expect footing(tab) == [0, 2]
+}
+
+test "a touch that's interrupted offers nothing" {
+  tab = open_game()
+  tab.finger_down(css("canvas"), 476.0, 457.0)
+  tab.cancel_touch()
+  expect helpers.says(tab, "How many")
+}
+
+test "the whole of a long crossing can be brought into view, with the lit gate at its end" {
+  tab = open_game()
+  tab.set_reduced_motion(true)
+  helpers.choose(tab, "The Last Lamp")
+  wait(300ms)
+  expect tab.color_at(css("canvas"), 1240.0, 540.0).r < 240
+  tab.press("v")
+  wait(300ms)
+  expect tab.color_at(css("canvas"), 1240.0, 540.0).r >= 240
+}

@@ -21,6 +21,9 @@ pub fn Frame.closest_zoom(self) -> F64 {
 // `x` is the place that's in the middle of the window.
 pub data Camera { x: F64, zoom: F64 }
 
+// Where the player has chosen to look.
+pub type Gaze = travelers | whole_crossing | dragged_to(x: F64)
+
 // Shows both travelers and every step that either could leap to, and as much more as fits.
 pub fn following(frame: Frame, you: Int, them: Int, gate: Int) -> Camera {
   near = fitting(frame, x_of(min(you, them) - 1), x_of(max(you, them) + 5))

@@ -1,10 +1,11 @@
 // A scene at one instant, which is all that a frame is drawn from.
 import ../rules/crossing { Share }
 import ../scene { Scene, clasp_time, landing_time }
+import ./camera { Gaze }
 import ./geometry { Point, progress }
 
 // `time` is the seconds by which things drift, and `age` is the seconds since the latest event.
-pub data Instant { scene: Scene, time: F64, age: F64, aim: Share? }
+pub data Instant { scene: Scene, time: F64, age: F64, aim: Share?, gaze: Gaze }
 
 // The seconds since this leap was agreed, counting leaps from 0. All but the latest are long past.
 pub fn Instant.age_of_leap(self, leap: Int) -> F64 {

@@ -19,7 +19,7 @@ import ./sky { Sky }
 import ./stains
 import ./traveler
 
-// What's kept from frame to frame, for one crossing in one size of window.
+// What's kept from frame to frame, for one crossing.
 pub type Painter {
   pub readonly frame: Frame,
   pub readonly number: Number,
@@ -34,13 +34,12 @@ pub type Painter {
 
 pub fn Painter.new(frame: Frame, number: Number, journey: Journey) -> Painter {
   layout = Layout(journey, number)
-  dusk = Dusk { depth: progress(F64(number), 1.0, F64(market.chapters.size)) }
   Painter {
     frame,
     number,
     layout,
-    sky: Sky(frame, dusk),
-    land: land.paint(dusk),
+    sky: Sky(frame, dusk_at(number)),
+    land: land.paint(dusk_at(number)),
     buildings: buildings.paint(layout),
     herd: Herd(),
     blooms: Blooms(),
@@ -48,15 +47,31 @@ pub fn Painter.new(frame: Frame, number: Number, journey: Journey) -> Painter {
   }
 }
 
-// Moves the camera for a frame that took this many seconds.
-pub fn Painter.follow(edit self, now: Instant, seconds: F64) {
+pub fn Painter.resize(edit self, frame: Frame, now: Instant) {
+  @frame = frame
+  @sky = Sky(frame, dusk_at(@number))
+  @camera = @wanted_camera(now)
+}
+
+// The sun sets a little further with each of the named crossings.
+fn dusk_at(number: Number) -> Dusk {
+  Dusk { depth: progress(F64(number), 1.0, F64(market.chapters.size)) }
+}
+
+// Moves the camera this much of the way to where it should be, from 0 to 1.
+pub fn Painter.follow(edit self, now: Instant, part: F64) {
+  @camera = @camera.toward(@wanted_camera(now), part)
+}
+
+fn Painter.wanted_camera(self, now: Instant) -> Camera {
   journey = now.scene.journey
   near = camera.following(@frame, journey.you(), journey.them(), journey.gate())
-  target = near.toward(camera.whole_crossing(@frame, journey.gate()), parting.lift(now))
-
-  // A retry is instant, so it cuts back to the start.
-  part = if now.scene.event == :started { 1.0 } else { 1.0 - (-3.5 * seconds).exp() }
-  @camera = @camera.toward(target, part)
+  whole = camera.whole_crossing(@frame, journey.gate())
+  match now.gaze {
+    :travelers => near.toward(whole, parting.lift(now))
+    :whole_crossing => whole
+    :dragged_to(x) => Camera { ..near, x }
+  }
 }
 
 pub fn Painter.draw(edit self, pen: Pen, now: Instant) {
