@@ -139,6 +139,10 @@ dialog h2 { font-size: 26px; font-weight: 400; }
   .terms span { font-size: 15px; }
 }
 
+@media (width < 440px) {
+  main > header button { width: 34px; min-width: 0; }
+}
+
 /* This matches Frame.footer, which leaves less room in a short window. */
 @media (height < 520px) {
   main > footer { grid-template: 1fr / 1fr 1fr; gap: 12px; padding: 6px 12px; }

@@ -8,6 +8,7 @@ import ./play
 import ./rules/market
 import ./stage { Stage }
 import ./words
+import ./sound
 
 type Panel = chooser | instructions
 
@@ -58,6 +59,11 @@ view Heading() {
         on.click={play.toggle_whole_crossing()}
       />
       <Tool label="Choose a crossing" icon={icons.map} on.click={@panel = :chooser}/>
+      <Tool
+        label={if sound.is_on { "Mute" } else { "Unmute" }}
+        icon={if sound.is_on { icons.volume_2 } else { icons.volume_x }}
+        on.click={sound.toggle()}
+      />
       <Tool
         label="How to play"
         icon={icons.circle_question_mark}

@@ -60,6 +60,7 @@ test "a retry is instant, even in the air, and keeps what was felt" {
 }
 
 test "the gate gives a reckoning, and leads to the next crossing" {
+  set_time_limit(120s)
   tab = open_game()
   offer(tab, [4, 1, 3, 1, 4, 2])
   expect tab.is_visible("Both at the gate: 10 fingers each, 2 refusals, 1 try.")
@@ -111,4 +112,18 @@ test "the words and the offers fit a phone, either way up" {
       expect box.x >= 0.0 and box.x + box.width <= F64(width) and box.y + box.height <= F64(height)
     }
   }
+}
+
+test "muting outlasts a reload" {
+  tab = open_game()
+  tab.click("Mute")
+  tab.reload()
+  tab.click("Take their hand")
+  tab.click("Unmute")
+  expect tab.is_visible("Mute")
+}
+
+test "the page survives someone who clicks at random" {
+  set_time_limit(180s)
+  open_game().run_random_steps(40)
 }

@@ -5,6 +5,8 @@ import ./rules/crossing { Share }
 import ./rules/ledger { Ledger }
 import ./rules/market { Number }
 import ./scene { Scene }
+import ./score
+import ./sound
 
 live saved = storage.slot("five-fingers", Ledger {})
 pub live records = @saved.value
@@ -62,5 +64,6 @@ action play_out() {
 
   if @gaze is :dragged_to(_) { @gaze = :travelers }
   @event_began = Clock.monotonic()
-  await sleep(Duration.from_ms((@current.event.seconds() * 1000.0).to_int_clamped(0, 10_000)))
+  sound.perform(score.cues(@current))
+  await sleep(scene.duration(@current.event.seconds()))
 }

@@ -10,6 +10,8 @@ pub const flight_time = 0.57
 pub const landing_time = clasp_time + flight_time
 const pulse_interval = 0.38
 
+pub fn duration(seconds: F64) -> Duration { 1ms * (seconds * 1000.0).to_int_clamped() }
+
 pub type Event = started | leapt(taken: Share) | refused(pulses: Int)
 
 // When a pulse is felt, counting from 1.

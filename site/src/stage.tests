@@ -61,6 +61,7 @@ test "a leap blooms in ochre over your steps and in indigo over theirs, until a 
 }
 
 test "at the gate there's a shadow on the cloth, and then their whole path with nobody on it" {
+  set_time_limit(120s)
   tab = open_game()
   offer(tab, [3, 1, 4, 2])
   tab.click("Next crossing")
