@@ -79,7 +79,7 @@ view Tool(label: Str, icon: icons.Drawing, ...button) {
 
 view Status() {
   <p role="status">
-    <span class="told">{words.status(play.current, play.is_in_the_air)}</span>
+    <span class="told">{words.status(play.current, play.is_playing_out)}</span>
     if play.current.event is :refused(pulses) {
       <span class="sr-only">" You feel {pulses.with_noun("pulse", "pulses")}."</span>
     }

@@ -68,6 +68,7 @@ test "the gate gives a reckoning, and leads to the next crossing" {
   expect heading(tab) == ["The Greedy Wall", "0 of 4 leaps · try 1"] and are_at(tab, 0, 0)
 
   offer(tab, [3, 4, 3])
+  expect says(tab, "they squeeze back")
   wait(1500ms)
   expect says(tab, "You need the long jump, and they ask for it too.")
   tab.double_click("Try again")

@@ -4,8 +4,10 @@ import ./rules/journey { Feeling, Journey }
 import ./rules/market
 import ./scene { Event, Scene }
 
-pub fn status(scene: Scene, is_in_the_air: Bool) -> Text {
-  if is_in_the_air { return "They clasp your hand." }
+pub fn status(scene: Scene, is_playing_out: Bool) -> Text {
+  if is_playing_out {
+    return if scene.event is :leapt(_) { "They clasp your hand." } else { bargaining(scene) }
+  }
 
   match scene.journey.standing() {
     :bargaining => bargaining(scene)

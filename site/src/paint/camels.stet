@@ -80,7 +80,9 @@ fn pose(pen: Pen, kind: Int, distance: F64, wakefulness: F64) {
     .mixed(plum, 0.08 + distance)
   droop = mix(0.12 + 0.2 * quirk, -0.35, wakefulness)
   pen.scale(size * facing * 0.8, size)
-  pen.translate(-14, 0)
+
+  // A camel shifts as she wakes, which brings her hump under your feet.
+  pen.translate(mix(-14.0, 4.0, wakefulness), 0)
   camel(pen, coat, daubs[kind % daubs.size], droop, wakefulness > 0.3)
 }
 
