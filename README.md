@@ -38,7 +38,7 @@ These are claims in site/src/rules/, and hold for every crossing and every serie
 
 - Retrying is instant, even in the air.
 - The shawl shows only what you've felt, with a pulse for each finger asked for, and shows their whole path at the gate. Tests read this from the canvas's pixels, along with the ochre and indigo of a leap.
-- Walls and roofs are laid out at just the steps that hold you, and the camera aims to show both travelers.
+- Walls and roofs are at just the steps that hold you, and the camera aims to show both travelers.
 - In the second to eighth crossings, always taking the most strands you. The first 32 night crossings can be made, and are seldom crossed by luck.
 - The words and counts, the keys, the pointer, the saved results and the fit on a phone.
 

@@ -128,3 +128,9 @@ test "the page survives someone who clicks at random" {
   set_time_limit(180s)
   open_game().run_random_steps(40)
 }
+
+test "each hand has as many ochre fingers as it takes, and the rest are indigo" {
+  tab = open_game()
+  expect [1, 2, 3, 4].map(share => tab.count(css("#take-{share} .yours"))) == [1, 2, 3, 4]
+  expect [1, 2, 3, 4].map(share => tab.count(css("#take-{share} .theirs"))) == [4, 3, 2, 1]
+}

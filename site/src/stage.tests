@@ -116,3 +116,19 @@ test "the whole of a long crossing can be brought into view, with the lit gate a
   wait(300ms)
   expect tab.color_at(css("canvas"), 1240.0, 540.0).r >= 240
 }
+
+test "the walls, the roofs, the traveler and the bright numbers are drawn at the right steps" {
+  tab = open_game()
+  expect steps(tab, 85.0, pixel => pixel.r > 150) == [0, 1, 6, 7]
+  offer(tab, [3])
+  wait(2s)
+  expect [2, 3, 4, 5, 8, 9].filter(step => color(tab, F64(step), 128.5).r > 150) == [3, 4, 8]
+
+  // This is the height of a white shirt, on someone who stands on the first roof.
+  expect steps(tab, 174.0, pixel => pixel.b > 190) == [3]
+
+  // A number is bright if there's footing under it. These points are just beside the digits.
+  markers = [(4.11, 151.0), (5.11, 59.0), (6.11, 121.0), (7.11, 121.0)]
+  expect markers.map(((step, height)) => color(tab, step, height).r > 200)
+    == [true, false, true, true]
+}
