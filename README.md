@@ -29,7 +29,8 @@ These are claims in site/src/rules/, and hold for every crossing and every serie
 - **You jump only when both agree.** A clasp moves you by your share and them by the rest of five. A refusal moves nobody.
 - **Your partner is honest.** They refuse exactly when they would fall, and they never fall. They counter as described above whenever they have a leap that they can land.
 - **Every crossing can bring you both to the gate.** Whatever has happened so far, a retry and then the right offers do that.
-- **What you learn is true.** A step that's known as footing or as a gap is one. A refusal makes its gap known, and a counteroffer its footing.
+- **What you learn is true.** A step that's known as footing or as a gap is one. A clasp makes its landing known, a refusal its gap, and a counteroffer its footing.
+- **You learn nothing else.** A crossing begins with their path hidden between the start and the gate, and an answer shows no other step, until you've both arrived.
 - **A retry** puts you both at the start, on the same crossing, with all that you've felt.
 - **You're never declared stranded** while some leap could still land you both.
 - **Playing again** never loses a best result or makes one worse. Saving it in the browser is only tested.

@@ -20,7 +20,20 @@ pub type Journey {
   // Whatever is offered, the partner never falls.
   claim @crossing.theirs.has(5 * @taken.size - distance(@taken))
 
-pub fn Journey.new(crossing: Crossing) -> Journey { Journey { crossing } }
+pub fn Journey.new(crossing: Crossing) -> Journey {
+  claim result.is_on(crossing) and result.is_fresh()
+
+  Journey { crossing }
+}
+
+// Only claims can use a spec function, so these give nothing away to the page.
+pub spec fn Journey.is_on(self, crossing: Crossing) -> Bool { identical(@crossing, crossing) }
+
+// You're both at the start, and all of their path between there and the gate is hidden.
+pub spec fn Journey.is_fresh(self) -> Bool {
+  is_hidden = every step in 1..@gate() { @feeling(step) == :unknown }
+  is_hidden and @you() == 0 and @them() == 0
+}
 
 pub fn Journey.gate(self) -> Int { @crossing.gate }
 pub fn Journey.you(self) -> Int { distance(@taken) }
@@ -32,6 +45,8 @@ pub fn Journey.holds_you(self, step: Int) -> Bool { @crossing.yours.has(step) }
 pub fn Journey.feeling(self, step: Int) -> Feeling {
   claim if result == :footing { @crossing.theirs.has(step) }
   claim if result == :gap { not @crossing.theirs.has(step) }
+  claim (result == :unknown)
+    == (0 < step < @gate() and not @felt.has(step) and (@you() != @gate() or @them() != @gate()))
 
   is_known = step <= 0 or step >= @gate() or @felt.has(step) or @has_arrived()
   if not is_known { return :unknown }
@@ -80,6 +95,19 @@ pub fn Journey.offer(edit self, share: Share) -> Answer? {
   claim if result is some(:squeeze(some(pulses))) { @feeling(@them() + pulses) == :footing }
   claim every step in old @felt { @felt.has(step) }
   claim identical(@crossing, old @crossing)
+
+  // A clasp teaches you of their landing. Short of the gate, no answer teaches anything more.
+  claim if result is some(:clasp) { @feeling(@them()) == :footing }
+  claim every step: Int {
+    is_offered = result is not none and step == old @them() + 5 - share
+    is_asked_for = result is some(:squeeze(some(pulses))) and step == old @them() + pulses
+    is_offered
+      or is_asked_for
+      or @standing() == :arrived
+      or @feeling(step) == (old self).feeling(step)
+  }
+
+  claim if result is none { identical(self, old self) }
 
   if @standing() != :bargaining { return none }
 

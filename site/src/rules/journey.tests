@@ -3,6 +3,26 @@
 //   theirs  # . # # . . . # . # #
 fn sample() -> Journey { Journey(Crossing.around([2, 1, 3, 4], [5, 7], [2])) }
 
+// What's known of each step of their path, with ? for one that's hidden.
+fn cloth(journey: Journey) -> Text {
+  List.filled_by(journey.gate() + 1, step => Text(mark(journey.feeling(step)))).join("")
+}
+
+table mark(feeling: Feeling) -> Str {
+  :unknown => "?"
+  :footing => "#"
+  :gap     => "."
+}
+
+test "their path begins hidden, and each answer shows only the steps that it's about" {
+  var journey = sample()
+  expect cloth(journey) == "#?????????#"
+  for (share, shown) in [(4, "#.#???????#"), (2, "#.##??????#"), (3, "#.##?.?#??#")] {
+    _ = journey.offer(share)
+    expect cloth(journey) == shown
+  }
+}
+
 test "a clasp moves both travelers, by five steps in all" {
   var journey = sample()
   expect journey.offer(3) == some(:clasp)
