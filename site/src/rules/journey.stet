@@ -58,15 +58,25 @@ pub fn Journey.feeling_after(self, share: Share) -> Feeling { @feeling(@them() +
 
 fn Journey.has_arrived(self) -> Bool { @you() == @gate() and @them() == @gate() }
 
+// No leap from here lands you both.
+spec fn Journey.is_at_dead_end(self) -> Bool {
+  every share in 1..=4 {
+    not (@crossing.yours.has(@you() + share) and @crossing.theirs.has(@them() + 5 - share))
+  }
+}
+
 // You're only told that you're stranded once you could work that out from what you've felt.
 pub fn Journey.standing(self) -> Standing {
   claim (result == :arrived) == (@you() == @gate() and @them() == @gate())
   claim (result == :fallen) == not @crossing.yours.has(@you())
 
   // A try is never called off while some leap could still land you both.
-  claim if result == :stranded {
-    every share in 1..=4 {
-      not (@crossing.yours.has(@you() + share) and @crossing.theirs.has(@them() + 5 - share))
+  claim if result == :stranded { @is_at_dead_end() }
+
+  // It's called off as soon as each of the four leaps is known to drop one of you, and no sooner.
+  claim if result is :stranded | :bargaining {
+    (result == :stranded) == every share in 1..=4 {
+      not @crossing.yours.has(@you() + share) or @feeling(@them() + 5 - share) == :gap
     }
   }
 
@@ -146,5 +156,15 @@ pub fn Journey.cross(edit self) {
     invariant identical(@crossing, crossing) and @taken == crossing.route[..leaps]
 
     _ = @offer(share)
+  }
+}
+
+// Nor does the page call this: nobody is left bargaining forever. At a dead end, you're stranded by
+// the time that you've offered each leap that you could land.
+pub fn Journey.try_each_leap(edit self) {
+  claim if old @standing() == :bargaining and old @is_at_dead_end() { @standing() == :stranded }
+
+  for share in 1..=4 {
+    if @holds_you(@you() + share) { _ = @offer(share) }
   }
 }

@@ -51,6 +51,14 @@ test "taking too much strands you, but only once they've refused the one leap th
   expect journey.standing() == :stranded
 }
 
+test "at a dead end, trying each leap strands you, and then there are no more answers" {
+  var journey = sample()
+  for share in [3, 4] { _ = journey.offer(share) }
+  journey.try_each_leap()
+  expect (journey.you(), journey.them(), journey.standing()) == (7, 3, :stranded)
+  expect journey.offer(1) is none
+}
+
 test "reaching the gate alone isn't arriving" {
   var journey = Journey(Crossing.around([2, 3, 2, 3], [4, 8], [1, 2]))
   for share in [4, 4, 2] { expect journey.offer(share) == some(:clasp) }
