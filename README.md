@@ -32,6 +32,7 @@ These are claims in site/src/rules/, and hold for every crossing and every serie
 - **What you learn is true.** A step that's known as footing or as a gap is one. A clasp makes its landing known, a refusal its gap, and a counteroffer its footing.
 - **You learn nothing else.** A crossing begins with their path hidden between the start and the gate, and an answer shows no other step, until you've both arrived.
 - **A retry** puts you both at the start, on the same crossing, with all that you've felt.
+- **The counts are exact.** A crossing begins at try 1, with no refusals. Each refusal adds one, and so does each retry after you've left the start. No other offer or retry changes them.
 - **You're never declared stranded** while some leap could still land you both. You are as soon as each of the four is known to drop one of you. So where none lands you both, offering each one that you could land strands you.
 - **Playing again** never loses a best result or makes one worse. Saving it in the browser is only tested.
 

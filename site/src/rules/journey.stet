@@ -29,10 +29,10 @@ pub fn Journey.new(crossing: Crossing) -> Journey {
 // Only claims can use a spec function, so these give nothing away to the page.
 pub spec fn Journey.is_on(self, crossing: Crossing) -> Bool { identical(@crossing, crossing) }
 
-// You're both at the start, and all of their path between there and the gate is hidden.
+// You're both at the start of a first try, and their path from there to the gate is all hidden.
 pub spec fn Journey.is_fresh(self) -> Bool {
   is_hidden = every step in 1..@gate() { @feeling(step) == :unknown }
-  is_hidden and @you() == 0 and @them() == 0
+  is_hidden and @you() == 0 and @them() == 0 and @tries == 1 and @refusals == 0
 }
 
 pub fn Journey.gate(self) -> Int { @crossing.gate }
@@ -95,7 +95,9 @@ pub fn Journey.offer(edit self, share: Share) -> Answer? {
 
   // You jump only when both agree, and the two jumps then add up to five.
   claim if result is some(:clasp) {
-    @you() == old @you() + share and @them() == old @them() + 5 - share
+    @you() == old @you() + share
+      and @them() == old @them() + 5 - share
+      and @taken == old @taken + [share]
   } else {
     @taken == old @taken
   }
@@ -119,6 +121,10 @@ pub fn Journey.offer(edit self, share: Share) -> Answer? {
 
   claim if result is none { identical(self, old self) }
 
+  // Each refusal is counted once, and no offer costs a try.
+  claim @refusals == old @refusals + (if result is some(:squeeze(_)) { 1 } else { 0 })
+  claim @tries == old @tries
+
   if @standing() != :bargaining { return none }
 
   them = @them()
@@ -140,6 +146,8 @@ pub fn Journey.offer(edit self, share: Share) -> Answer? {
 pub fn Journey.retry(edit self) {
   claim @you() == 0 and @them() == 0
   claim identical(@felt, old @felt) and identical(@crossing, old @crossing)
+  claim @tries == old @tries + (if old @you() > 0 { 1 } else { 0 })
+  claim @refusals == old @refusals
 
   if not @taken.is_empty() { @tries += 1 }
   @taken.clear()
