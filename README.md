@@ -24,15 +24,15 @@ The brief left these open:
 
 ## What's proved
 
-These are claims in site/src/rules/, and hold for every crossing and every series of offers.
+These are claims in site/src/rules/ and site/src/scene.stet, and hold for every crossing and every series of offers.
 
 - **You jump only when both agree.** A clasp moves you by your share and them by the rest of five. A refusal moves nobody.
 - **Your partner is honest.** They refuse exactly when they would fall, and they never fall. They counter as described above whenever they have a leap that they can land.
 - **Every crossing can bring you both to the gate.** Whatever has happened so far, a retry and then the right offers do that.
 - **What you learn is true.** A step that's known as footing or as a gap is one. A clasp makes its landing known, a refusal its gap, and a counteroffer its footing.
 - **You learn nothing else.** A crossing begins with their path hidden between the start and the gate, and an answer shows no other step, until you've both arrived.
-- **A retry** puts you both at the start, on the same crossing, with all that you've felt.
-- **The counts are exact.** A crossing begins at try 1, with no refusals. Each refusal adds one, and so does each retry after you've left the start. No other offer or retry changes them.
+- **A retry** puts you both at the start, on the same crossing, with all that you've felt. But once the last leap is agreed, even while it's in the air, a retry starts afresh, with a clean cloth and new counts.
+- **The counts are exact.** A crossing begins at try 1, with no refusals. Each refusal adds one, and so does each retry after you've left the start. Only a fresh start changes them otherwise.
 - **You're never declared stranded** while some leap could still land you both. You are as soon as each of the four is known to drop one of you. So where none lands you both, offering each one that you could land strands you.
 - **Playing again** never loses a best result or makes one worse. Saving it in the browser is only tested.
 

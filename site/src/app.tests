@@ -59,6 +59,26 @@ test "a retry is instant, even in the air, and keeps what was felt" {
   expect are_at(tab, 3, 2)
 }
 
+test "a retry during the last leap clears the cloth and the counts, but keeps the result" {
+  tab = open_game()
+  offer(tab, [4, 3])
+  tab.press("r")
+  expect tab.name_of(css(".refused")) == hand(4)
+  offer(tab, [3, 1, 4])
+  tab.click(hand(2))
+  wait(300ms)
+  expect are_at(tab, 8, 7)
+  tab.press("r")
+  expect are_at(tab, 0, 0) and heading(tab) == ["A Hand Under Cloth", "0 of 4 leaps · try 1"]
+  expect tab.count(css(".refused")) == 0
+  tab.click("Choose a crossing")
+  expect tab.texts(css(".crossings li"))[0] == "A Hand Under Cloth crossed in 2 tries"
+  tab.click("Close")
+
+  offer(tab, [3, 1, 4, 2])
+  expect tab.is_visible("Both at the gate: 10 fingers each, 0 refusals, 1 try.")
+}
+
 test "the gate gives a reckoning, and leads to the next crossing" {
   set_time_limit(120s)
   tab = open_game()

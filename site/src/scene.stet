@@ -25,23 +25,66 @@ pub fn Event.seconds(self) -> F64 {
   }
 }
 
-pub data Scene {
-  number: Number,
-  journey: Journey,
+// The page can only change a scene by the methods below.
+pub type Scene {
+  pub readonly number: Number,
+  pub readonly journey: Journey,
   // The latest event, and the journey as it was before that.
-  event: Event = :started,
-  before: Journey,
+  pub readonly event: Event = :started,
+  pub readonly before: Journey,
   // Your shares in the try before this one.
-  last_try: List<Share> = [],
+  pub readonly last_try: List<Share> = [],
 }
+  claim @journey.is_on(market.crossing_at(@number)) and @before.is_on(market.crossing_at(@number))
+  // The event that's played out is what really happened.
+  claim match @event {
+    :started => identical(@before, @journey) and @journey.you() == 0 and @journey.them() == 0
+    :leapt(share) => @journey.taken == @before.taken + [share]
+    :refused(_) => @journey.taken == @before.taken
+  }
+  // Nothing but an offer moves anyone forward, even a method that's added later.
+  claim every method except [offer] {
+    @journey.taken.is_empty() or @journey.taken == old @journey.taken
+  }
 
 pub fn Scene.new(number: Number) -> Scene {
+  claim result.number == number and result.is_fresh()
+
   journey = Journey(market.crossing_at(number))
   Scene { number, journey, before: journey }
 }
 
+pub spec fn Scene.is_fresh(self) -> Bool {
+  @journey.is_fresh() and @event == :started and @last_try.is_empty()
+}
+
 // Returns false if the try is over, so that there was no answer.
 pub fn Scene.offer(edit self, share: Share) -> Bool {
+  spec was = old @journey
+  spec is_agreed = was.standing() == :bargaining and was.holds_them(was.them() + 5 - share)
+  claim result == (was.standing() == :bargaining)
+  claim if result { identical(@before, was) } else { identical(self, old self) }
+  claim @number == old @number and @last_try == old @last_try
+
+  // Only an agreed offer moves anyone.
+  claim if is_agreed {
+    @journey.you() == was.you() + share and @journey.them() == was.them() + 5 - share
+  } else {
+    @journey.you() == was.you() and @journey.them() == was.them()
+  }
+
+  // The event is their own answer, with a pulse for each finger that they ask for.
+  claim if result {
+    match was.answer_to(share) {
+      :clasp => @event == :leapt(share)
+      :squeeze(some(asked)) => @event == :refused(asked)
+      :squeeze(none) => @event == :refused(0)
+    }
+  }
+
+  // So all that Journey.offer claims, of the cloth and the counts, holds for the scene too.
+  claim identical(@journey, was.after_offer(share))
+
   before = copy @journey
   answer = @journey.offer(share) else return false
   @before = before
@@ -53,8 +96,20 @@ pub fn Scene.offer(edit self, share: Share) -> Bool {
   true
 }
 
-// After the gate this starts afresh, with a clean cloth.
 pub fn Scene.retry(edit self) {
+  spec was = old @journey
+  claim @number == old @number and @event == :started
+  claim @journey.you() == 0 and @journey.them() == 0
+
+  // Once the last leap is agreed, this starts afresh, with a clean cloth and new counts.
+  claim if was.standing() == :arrived { @is_fresh() }
+
+  // Until then, the cloth stays just as it was.
+  claim if was.standing() != :arrived {
+    identical(@journey, was.after_retry())
+      and every step: Int { @journey.feeling(step) == was.feeling(step) }
+  }
+
   if @journey.standing() == :arrived {
     self = Scene(@number)
     return

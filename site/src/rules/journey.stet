@@ -28,6 +28,23 @@ pub fn Journey.new(crossing: Crossing) -> Journey {
 
 // Only claims can use a spec function, so these give nothing away to the page.
 pub spec fn Journey.is_on(self, crossing: Crossing) -> Bool { identical(@crossing, crossing) }
+pub spec fn Journey.holds_them(self, step: Int) -> Bool { @crossing.theirs.has(step) }
+
+pub spec fn Journey.answer_to(self, share: Share) -> Answer {
+  partner.answer(@crossing.theirs, @them(), rest(share))
+}
+
+pub spec fn Journey.after_offer(self, share: Share) -> Journey {
+  var journey = self
+  _ = journey.offer(share)
+  journey
+}
+
+pub spec fn Journey.after_retry(self) -> Journey {
+  var journey = self
+  journey.retry()
+  journey
+}
 
 // You're both at the start of a first try, and their path from there to the gate is all hidden.
 pub spec fn Journey.is_fresh(self) -> Bool {
@@ -92,6 +109,7 @@ pub fn Journey.offer(edit self, share: Share) -> Answer? {
   spec they_would_land = (old @crossing).theirs.has(old @them() + 5 - share)
   claim (result is none) == not is_open
   claim (result is some(:clasp)) == (is_open and they_would_land)
+  claim if result is some(answer) { answer == old @answer_to(share) }
 
   // You jump only when both agree, and the two jumps then add up to five.
   claim if result is some(:clasp) {
