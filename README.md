@@ -34,7 +34,7 @@ These are claims in site/src/rules/ and site/src/scene.stet, and hold for every 
 - **A retry** puts you both at the start, on the same crossing, with all that you've felt. But once the last leap is agreed, even while it's in the air, a retry starts afresh, with a clean cloth and new counts.
 - **The counts are exact.** A crossing begins at try 1, with no refusals. Each refusal adds one, and so does each retry after you've left the start. Only a fresh start changes them otherwise.
 - **You're never declared stranded** while some leap could still land you both. You are as soon as each of the four is known to drop one of you. So where none lands you both, offering each one that you could land strands you.
-- **Playing again** never loses a best result or makes one worse. Saving it in the browser is only tested.
+- **A best result is one that you played.** It's recorded only when you've both arrived, under that crossing's number, with that journey's tries. Playing again never loses one or makes one worse. Saving it in the browser is only tested.
 
 ## What's only tested
 

@@ -1,4 +1,4 @@
-import test_tabs { css }
+import test_tabs { css, open_blank_tab }
 import ./helpers { are_at, choose, hand, heading, offer, open_game }
 
 with test_tabs
@@ -35,4 +35,36 @@ test "each night crossing opens the next" {
   tab.click("Choose a crossing")
   expect tab.texts(css(".crossings li"))[8..]
     == ["Night Crossing 1 crossed in 1 try", "Night Crossing 2"]
+}
+
+test "results that were saved on an earlier visit are read, and a worse one doesn't replace them" {
+  tab = open_blank_tab()
+  tab.store(:local, "five-fingers", `{"best_tries":[[1,1],[3,4]]}`)
+  tab.visit("/")
+  tab.set_frame_rate(4)
+  tab.click("Take their hand")
+  expect heading(tab)[0] == "The Greedy Wall"
+  choose(tab, "A Hand Under Cloth")
+  offer(tab, [3])
+  tab.press("r")
+  offer(tab, [3, 1, 4, 2])
+  expect tab.is_visible("Both at the gate: 10 fingers each, 0 refusals, 2 tries.")
+  expect tab.stored(:local, "five-fingers") == some(`{"best_tries":[[1,1],[3,4]]}`)
+}
+
+test "two tabs that are played at once keep each other's results" {
+  (first, second) = (open_game(), open_game())
+  choose(second, "The Greedy Wall")
+  offer(first, [3, 1, 4])
+  offer(second, [2, 1, 3])
+  first.click(hand(2))
+  second.click(hand(4))
+  for tab in [first, second] {
+    tab.click("Choose a crossing")
+    expect tab.texts(css(".crossings li"))[..3] == [
+      "A Hand Under Cloth crossed in 1 try",
+      "The Greedy Wall crossed in 1 try",
+      "Tea Sellers' Row",
+    ]
+  }
 }

@@ -8,7 +8,7 @@ import ./scene { Scene }
 import ./score
 import ./sound
 
-live saved = storage.slot("five-fingers", Ledger {})
+live saved = storage.slot("five-fingers", Ledger())
 pub live records = @saved.value
 
 pub var has_begun = false
@@ -41,11 +41,15 @@ pub fn toggle_whole_crossing() {
 pub fn offer(share: Share) {
   begin()
   if @is_in_the_air or not @current.offer(share) { return }
-  if @current.journey.standing() == :arrived { record(@current.number, @current.journey.tries) }
+  if @current.journey.standing() == :arrived { record(@current) }
   play_out()
 }
 
-fn record(number: Number, tries: Int) { @saved.change(it => it.record(number, tries)) }
+fn record(crossed: Scene) {
+  proved require crossed.journey.standing() == :arrived
+
+  @saved.change(it => it.record(crossed.number, crossed.journey))
+}
 
 pub fn retry() {
   @current.retry()

@@ -1,30 +1,40 @@
 // What's kept between visits: the fewest tries in which each crossing has been made.
 import json { Json }
+import ./journey { Journey }
 import ./market { Number }
 
-pub data Ledger { best_tries: Map<Int, Int> = Map() }
+pub type Ledger { pub readonly best_tries: Map<Int, Int> = Map() }
 pub Ledger is Json
 
-pub fn Ledger.record(edit self, number: Number, tries: Int) {
-  claim @best_tries.get(number) is some(best) and best <= tries
+pub fn Ledger.new() -> Ledger {
+  claim result.best_tries.size == 0
+
+  Ledger {}
+}
+
+pub fn Ledger.record(edit self, number: Number, journey: Journey) {
+  // Each caller has to prove that this very crossing was made.
+  proved require journey.standing() == :arrived and journey.is_on(market.crossing_at(number))
+  claim @best_tries.get(number) is some(best) and best <= journey.tries
 
   // Playing again never loses a record, or makes one worse.
   claim every crossed, best in old @best_tries {
     @best_tries.get(crossed) is some(now) and now <= best
   }
 
-  @best_tries[number] = min(tries, @best_tries.get(number) else tries)
+  // No result is made up: each was there already, or is this journey's.
+  claim every crossed, best in @best_tries {
+    (old @best_tries).get(crossed) == some(best) or (crossed == number and best == journey.tries)
+  }
+
+  @best_tries[number] = min(journey.tries, @best_tries.get(number) else journey.tries)
 }
 
 pub fn Ledger.first_uncrossed(self, from: Number = 1) -> Number {
+  claim result >= from and not @best_tries.has(result)
+  claim every earlier in from..result { @best_tries.has(earlier) }
+
   var number = from
   while @best_tries.has(number) { number += 1 }
   number
-}
-
-test "the best is kept, and play resumes at the first crossing that hasn't been made" {
-  var ledger = Ledger {}
-  for (number, tries) in [(1, 3), (4, 1), (1, 2), (1, 5)] { ledger.record(number, tries) }
-  expect ledger.best_tries.get(1) == some(2)
-  expect ledger.first_uncrossed() == 2 and ledger.first_uncrossed(from: 4) == 5
 }
