@@ -24,9 +24,9 @@ The brief left these open:
 
 ## What's proved
 
-These are claims in site/src/rules/ and site/src/scene.stet, and hold for every crossing and every series of offers.
+These are claims in rules/, scene.stet, game.stet and app.stet, and hold for every crossing and every series of offers.
 
-- **You jump only when both agree.** A clasp moves you by your share and them by the rest of five. A refusal moves nobody.
+- **You jump only when both agree.** A clasp moves you by your share and them by the rest of five. A refusal moves nobody. Nothing else on the page moves anyone forward, and only the keys, the path and the four hands can make an offer.
 - **Your partner is honest.** They refuse exactly when they would fall, and they never fall. They counter as described above whenever they have a leap that they can land.
 - **Every crossing can bring you both to the gate.** Whatever has happened so far, a retry and then the right offers do that.
 - **What you learn is true.** A step that's known as footing or as a gap is one. A clasp makes its landing known, a refusal its gap, and a counteroffer its footing.
@@ -48,6 +48,6 @@ The rest of the painting was checked by eye. The order of the sounds is tested, 
 
 ## The code
 
-In site/src/, rules/ has the game with no page in it. scene.stet adds the latest event, play.stet holds the state, and stage.stet runs the canvas, which paint/ draws on. The views begin in app.stet.
+In site/src/, rules/ has the game with no page in it. scene.stet adds the latest event, game.stet holds the scene and the best results, play.stet adds the timing and the sound, and stage.stet runs the canvas, which paint/ draws on. The views begin in app.stet.
 
 The page uses Stet's look, icons, dialog, tooltips, shortcuts and extra/gestures. It leaves out extra/zoomable, since the game's own camera has to follow the travelers and repaint the canvas.

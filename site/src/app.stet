@@ -1,14 +1,23 @@
 import icons { Icon }
 import widgets/tooltips { Tooltips }
 import ./chooser { Chooser }
+import ./game
 import ./guide { Instructions, Invitation, Title }
 import ./hands { Offers }
 import ./keys
 import ./play
+import ./rules/journey { Journey }
 import ./rules/market
 import ./stage { Stage }
 import ./words
 import ./sound
+
+// Every offer is the player's, made with a key, a tap on the path or one of the four hands.
+claim never uses Journey.offer except [play.offer]
+claim never uses play.offer except [keys.press, stage.lift_pointer, hands.Offer]
+
+// Nothing else writes to the browser's storage, so nothing can go around the ledger.
+claim never uses Storage.set except [game.record_if_arrived, sound.toggle]
 
 type Panel = chooser | instructions
 
@@ -47,7 +56,7 @@ view Heading() {
 
   <header>
     <hgroup>
-      <h1>{market.name(play.current.number)}</h1>
+      <h1>{market.name(game.current.number)}</h1>
       <p>"{@journey.taken.size} of {@journey.leaps_to_cross()} leaps · try {@journey.tries}"</p>
     </hgroup>
     <nav aria-label="Game">
@@ -79,8 +88,8 @@ view Tool(label: Str, icon: icons.Drawing, ...button) {
 
 view Status() {
   <p role="status">
-    <span class="told">{words.status(play.current, play.is_playing_out)}</span>
-    if play.current.event is :refused(pulses) {
+    <span class="told">{words.status(game.current, play.is_playing_out)}</span>
+    if game.current.event is :refused(pulses) {
       <span class="sr-only">" You feel {pulses.with_noun("pulse", "pulses")}."</span>
     }
   </p>
@@ -89,7 +98,7 @@ view Status() {
 view Onward() {
   <div class="onward">
     <p class="reckoning">{words.reckoning(play.settled)}</p>
-    <button class="primary" autofocus on.click={play.open(play.current.number + 1)}>
+    <button class="primary" autofocus on.click={play.open(game.current.number + 1)}>
       "Next crossing"
     </button>
   </div>

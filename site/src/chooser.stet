@@ -1,23 +1,24 @@
 // The list of crossings. All the named ones are open, and each night crossing opens the next.
 import widgets/dialog { Dialog }
+import ./game
 import ./play
 import ./rules/market
 
 pub view Chooser(on.close) {
-  live last = play.records.first_uncrossed(from: market.chapters.size + 1)
+  live last = game.records.first_uncrossed(from: market.chapters.size + 1)
 
   <Dialog aria-label="Crossings" on.close={on.close()}>
     <h2>"From sunset to nightfall"</h2>
     <ol class="crossings">
       for number in 1..=@last {
-        best = play.records.best_tries.get(number)
+        best = game.records.best_tries.get(number)
         <li>
           <button
             class="plain"
-            aria-current={number == play.current.number}
-            autofocus={number == play.current.number}
+            aria-current={number == game.current.number}
+            autofocus={number == game.current.number}
             on.click={
-              if number != play.current.number { play.open(number) }
+              if number != game.current.number { play.open(number) }
               on.close()
             }
           >

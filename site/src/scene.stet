@@ -120,3 +120,15 @@ pub fn Scene.retry(edit self) {
   @before = @journey
   @event = :started
 }
+
+pub spec fn Scene.after_offer(self, share: Share) -> Scene {
+  var scene = self
+  _ = scene.offer(share)
+  scene
+}
+
+pub spec fn Scene.after_retry(self) -> Scene {
+  var scene = self
+  scene.retry()
+  scene
+}

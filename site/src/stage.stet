@@ -1,6 +1,7 @@
 // The canvas, which fills the window.
 import browser
 import extra/gestures { Pointers, Taps }
+import ./game
 import ./paint/camera { Camera, Frame }
 import ./paint/geometry { Point, step_width, x_of }
 import ./paint/instant { Instant }
@@ -37,9 +38,9 @@ fn fit_to_window(canvas: HTMLCanvasElement) {
 
 // Draws frames until another crossing is opened.
 fn paint_crossing(pen: CanvasRenderingContext2D) {
-  var painter = Painter(@frame, play.current.number, play.current.journey)
+  var painter = Painter(@frame, game.current.number, game.current.journey)
   var last_frame = Clock.monotonic(), leaps_drawn = 0
-  while painter.number == play.current.number {
+  while painter.number == game.current.number {
     now = this_instant()
     if painter.frame != window_frame() {
       fit_to_window(pen.canvas)
@@ -63,7 +64,7 @@ fn paint_crossing(pen: CanvasRenderingContext2D) {
 
 fn this_instant() -> Instant {
   Instant {
-    scene: play.current,
+    scene: game.current,
     time: if prefers_stillness() { 0.0 } else { play.seconds_since(@opened) },
     age: play.seconds_since(play.event_began),
     aim: play.aim,
@@ -75,13 +76,13 @@ fn this_instant() -> Instant {
 fn share_under(event: PointerEvent) -> Share? {
   point = @last_camera.in_picture(@frame, Point(event.x, event.y))
   if not (-220.0 < point.y < 0.0) { return none }
-  Share.of((point.x / step_width).round().to_int_clamped() - play.current.journey.you())
+  Share.of((point.x / step_width).round().to_int_clamped() - game.current.journey.you())
 }
 
 fn drag_by(pixels: F64) {
   from = if play.gaze is :dragged_to(x) { x } else { @last_camera.x }
   to = from - pixels / @last_camera.zoom
-  play.look(:dragged_to(to.clamp(0.0, x_of(play.current.journey.gate()))))
+  play.look(:dragged_to(to.clamp(0.0, x_of(game.current.journey.gate()))))
 }
 
 fn move_pointer(event: PointerEvent) {
