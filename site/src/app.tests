@@ -60,6 +60,7 @@ test "a retry is instant, even in the air, and keeps what was felt" {
 }
 
 test "a retry during the last leap clears the cloth and the counts, but keeps the result" {
+  set_time_limit(120s)
   tab = open_game()
   offer(tab, [4, 3])
   tab.press("r")

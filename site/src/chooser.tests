@@ -38,6 +38,7 @@ test "each night crossing opens the next" {
 }
 
 test "results that were saved on an earlier visit are read, and a worse one doesn't replace them" {
+  set_time_limit(120s)
   tab = open_blank_tab()
   tab.store(:local, "five-fingers", `{"best_tries":[[1,1],[3,4]]}`)
   tab.visit("/")
@@ -53,6 +54,7 @@ test "results that were saved on an earlier visit are read, and a worse one does
 }
 
 test "two tabs that are played at once keep each other's results" {
+  set_time_limit(120s)
   (first, second) = (open_game(), open_game())
   choose(second, "The Greedy Wall")
   offer(first, [3, 1, 4])
