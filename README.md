@@ -39,7 +39,7 @@ These are claims in rules/, scene.stet, game.stet and app.stet, and hold for eve
 ## What's only tested
 
 - Retrying is instant, even in the air.
-- The shawl shows only what you've felt, with a pulse for each finger asked for, and shows their whole path at the gate. Tests read this from the canvas's pixels, along with the ochre and indigo of a leap.
+- The shawl shows only what you've felt, with a pulse for each finger asked for, and shows their whole path at the gate. Tests read this from the canvas's pixels, along with the ochre and indigo of a leap, and its two puffs of dust.
 - Walls and roofs are at just the steps that hold you, and the camera aims to show both travelers.
 - In the second to eighth crossings, always taking the most strands you. The first 32 night crossings can be made, and are seldom crossed by luck.
 - The words and counts, the keys, the pointer, the saved results and the fit on a phone.

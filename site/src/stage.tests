@@ -60,6 +60,37 @@ test "a leap blooms in ochre over your steps and in indigo over theirs, until a 
   expect color(tab, 1.5, 201.0).r < 170 and not is_indigo(color(tab, 1.0, 350.0))
 }
 
+// This looks just past the step, clear of the traveler and of the stroke that comes down there.
+fn has_dust(tab: BrowserTab, step: Int, height: F64) -> Bool {
+  pixel = color(tab, F64(step) + 0.2, height)
+  pixel.r > pixel.b + 60
+}
+
+// The steps that have dust on the first roof, and those that have it on the shawl.
+fn dust(tab: BrowserTab) -> (List<Int>, List<Int>) {
+  yours = [3, 4].filter(step => has_dust(tab, step, 142.0))
+  theirs = List.filled_by(10, step => step).filter(step => has_dust(tab, step, 307.0))
+  (yours, theirs)
+}
+
+test "each landing raises dust at your feet, and a second puff where nobody stands" {
+  tab = open_game()
+  for (share, you, them) in [(3, 3, 2), (1, 4, 6)] {
+    tab.press("{share}")
+    wait(600ms)
+    expect dust(tab) == ([], [])
+    wait(600ms)
+    expect dust(tab) == ([you], [them])
+    wait(1500ms)
+    expect dust(tab) == ([], [])
+  }
+
+  // A refusal doesn't raise the last leap's dust again.
+  tab.press("3")
+  wait(1200ms)
+  expect helpers.says(tab, "they squeeze back") and dust(tab) == ([], [])
+}
+
 test "at the gate there's a shadow on the cloth, and then their whole path with nobody on it" {
   set_time_limit(120s)
   tab = open_game()
