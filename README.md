@@ -42,6 +42,7 @@ These are claims in rules/, scene.stet, game.stet and app.stet, and hold for eve
 - The shawl shows only what you've felt, with a pulse for each finger asked for, and shows their whole path at the gate. Tests read this from the canvas's pixels, along with the ochre and indigo of a leap, and its two puffs of dust.
 - Walls and roofs are at just the steps that hold you, and the camera aims to show both travelers.
 - In the second to eighth crossings, always taking the most strands you. The first 32 night crossings can be made, and are seldom crossed by luck.
+- A crossing keeps its number, which its best result is saved by. Both paths are written out for the eight named crossings, and for night crossings 1 to 12, 100 and 1,000.
 - The words and counts, the keys, the pointer, the saved results and the fit on a phone.
 
 The rest of the painting was checked by eye. The order of the sounds is tested, but nobody has listened to them or felt the vibration.

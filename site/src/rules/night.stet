@@ -1,5 +1,5 @@
 // Makes crossings from a seed. This only chooses how hard one is, since any Crossing can be
-// crossed.
+// crossed. Results are saved by a crossing's number, so a seed has to go on making the same one.
 import random { Rng }
 import ./crossing { Crossing, Route, Share, distance, rest, shares }
 
@@ -42,7 +42,8 @@ fn even_route(edit rng: Rng, stretches: Int) -> Route {
 fn scatter(edit rng: Rng, gate: Int, density: F64) -> List<Int> {
   var steps = List<Int>()
   for step in 1..gate {
-    if rng.chance(density) { steps.push(step) }
+    // `float` is promised to give the same numbers in later releases of Stet, and `chance` isn't.
+    if rng.float() < density { steps.push(step) }
   }
 
   steps
