@@ -6,8 +6,10 @@ import ./guide { Instructions, Invitation, Title }
 import ./hands { Offers }
 import ./keys
 import ./play
+import ./rules/crossing { Crossing }
 import ./rules/journey { Journey }
 import ./rules/market
+import ./scene { Scene }
 import ./stage { Stage }
 import ./words
 import ./sound
@@ -15,6 +17,9 @@ import ./sound
 // Every offer is the player's, made with a key, a tap on the path or one of the four hands.
 claim never uses Journey.offer except [play.offer]
 claim never uses play.offer except [keys.press, stage.lift_pointer, hands.Offer]
+
+// A whole crossing has their path in it, so the page only gets one inside a scene.
+claim never uses Crossing.around except [Scene.new]
 
 // Nothing else writes to the browser's storage, so nothing can go around the ledger.
 claim never uses Storage.set except [game.record_if_arrived, sound.toggle]

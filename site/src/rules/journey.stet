@@ -71,7 +71,11 @@ pub fn Journey.feeling(self, step: Int) -> Feeling {
 }
 
 // What's known of where they would land, if you took `share`.
-pub fn Journey.feeling_after(self, share: Share) -> Feeling { @feeling(@them() + rest(share)) }
+pub fn Journey.feeling_after(self, share: Share) -> Feeling {
+  claim result == @feeling(@them() + 5 - share)
+
+  @feeling(@them() + rest(share))
+}
 
 fn Journey.has_arrived(self) -> Bool { @you() == @gate() and @them() == @gate() }
 
