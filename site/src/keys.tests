@@ -14,6 +14,25 @@ test "a digit makes one offer however long it's held, and R goes back to the sta
   expect are_at(tab, 0, 0)
 }
 
+test "each digit offers its own share" {
+  tab = open_game()
+  for (digit, you, them) in [("3", 3, 2), ("1", 4, 6), ("4", 8, 7), ("2", 10, 10)] {
+    tab.press(digit)
+    wait(800ms)
+    expect are_at(tab, you, them)
+  }
+}
+
+test "a digit does nothing after a fall" {
+  tab = open_game()
+  helpers.choose(tab, "Tea Sellers' Row")
+  for digit in ["2", "2", "1"] {
+    tab.press(digit)
+    wait(800ms)
+    expect are_at(tab, 2, 3) and says(tab, "you woke a camel")
+  }
+}
+
 test "the arrows choose a hand and stop at each end, and Enter offers it once" {
   tab = open_game()
   for _ in 0..2 { tab.press("left") }
