@@ -1,0 +1,24 @@
+type Move = offer(Share) | retry
+
+// The claims are only about calls that return, so this also looks for a panic.
+test "any number has a crossing, and after any moves it can still be made" (
+  number: Number,
+  moves: List<Move>,
+) {
+  set_time_limit(120s)
+  var played = Scene(number)
+  for move in moves {
+    match move {
+      :offer(share) => _ = played.offer(share)
+      :retry => played.retry()
+    }
+  }
+
+  played.retry()
+  for share in market.crossing_at(number).route {
+    expect played.offer(share)
+    expect played.event == :leapt(share)
+  }
+
+  expect played.journey.standing() == :arrived
+}
