@@ -20,6 +20,7 @@ The brief left these open:
 - Your partner can't see your path, and will agree to a leap that drops you.
 - They counter with the leap closest to your offer that they can land, or the shorter if two are as close.
 - The two paths are the same length, and you have to land at the gate on the same leap. So what you take early, you have to give back.
+- A retry keeps what you've felt, until the last leap is agreed. After that it starts the crossing afresh.
 - Heights are only for the eye, and an offer that's made in the air is ignored.
 
 ## What's proved
@@ -27,23 +28,31 @@ The brief left these open:
 These are claims in rules/, scene.stet, game.stet and app.stet, and hold for every crossing and every series of offers.
 
 - **You jump only when both agree.** A clasp moves you by your share and them by the rest of five. A refusal moves nobody. Nothing else on the page moves anyone forward, and only the keys, the path and the four hands can make an offer.
-- **Your partner is honest.** They refuse exactly when they would fall, and they never fall. They counter as described above whenever they have a leap that they can land.
+- **Your partner is honest.** They refuse exactly when they would fall, and they never fall. They counter as described above whenever they have a leap that they can land, and the scene has a pulse for each finger that they ask for.
 - **Every crossing can bring you both to the gate.** Whatever has happened so far, a retry and then the right offers do that.
 - **What you learn is true.** A step that's known as footing or as a gap is one. A clasp makes its landing known, a refusal its gap, and a counteroffer its footing.
 - **You learn nothing else.** A crossing begins with their path hidden between the start and the gate, and an answer shows no other step, until you've both arrived.
 - **A retry** puts you both at the start, on the same crossing, with all that you've felt. But once the last leap is agreed, even while it's in the air, a retry starts afresh, with a clean cloth and new counts.
-- **The counts are exact.** A crossing begins at try 1, with no refusals. Each refusal adds one, and so does each retry after you've left the start. Only a fresh start changes them otherwise.
-- **You're never declared stranded** while some leap could still land you both. You are as soon as each of the four is known to drop one of you. So where none lands you both, offering each one that you could land strands you.
-- **A best result is one that you played.** It's recorded only when you've both arrived, under that crossing's number, with that journey's tries. Playing again never loses one or makes one worse. Saving it in the browser is only tested.
+- **The counts are exact.** A crossing begins at try 1, with no refusals. Each refusal is counted once, and a retry adds a try if you had left the start. Nothing else changes them, short of starting afresh.
+- **You're stranded** exactly when you haven't fallen or arrived, and each of the four leaps is known to drop one of you. That's never while some leap could still land you both. If none can, it's by the time that you've offered each one that you could land.
+- **A best result is one that you played.** It's recorded only when you've both arrived, under that crossing's number, with that journey's tries. Playing again never loses one or makes one worse.
+
+### Where the proofs stop
+
+- They cover the scene that the page holds, and each of game.stet's three ways to change it. A fourth would need its own claim. That part rests on Stet's experimental model of a page.
+- They don't say that a key or a click passes on the right share, that an arrival does get recorded and saved, or what's drawn and written from the scene. Those are only tested.
+- They're about calls that return. That laying a crossing and playing it never panic is only tested, with generated numbers and moves.
+- That a night crossing's route gives each of you half of the fingers is checked at run time, as it's laid.
 
 ## What's only tested
 
-- Retrying is instant, even in the air.
+- Retrying is instant, even in the air, and an offer in the air is ignored.
 - The shawl shows only what you've felt, with a pulse for each finger asked for, and shows their whole path at the gate. Tests read this from the canvas's pixels, along with the ochre and indigo of a leap, and its two puffs of dust.
 - Walls and roofs are at just the steps that hold you, and the camera aims to show both travelers.
 - In the second to eighth crossings, always taking the most strands you. The first 32 night crossings can be made, and are seldom crossed by luck.
 - A crossing keeps its number, which its best result is saved by. Both paths are written out for the eight named crossings, and for night crossings 1 to 12, 100 and 1,000.
-- The words and counts, the keys, the pointer, the saved results and the fit on a phone.
+- A result is saved as the last leap is agreed, and outlasts a retry, a reload and another tab's save.
+- The words, the counts as they're shown, the keys, the pointer and the fit on a phone.
 
 The rest of the painting was checked by eye. The order of the sounds is tested, but nobody has listened to them or felt the vibration.
 
