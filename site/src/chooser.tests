@@ -1,4 +1,4 @@
-import test_tabs { css, open_blank_tab }
+import test_tabs { css, open_blank_tab, wait }
 import ./helpers { are_at, choose, hand, heading, offer, open_game }
 
 with test_tabs
@@ -69,4 +69,14 @@ test "two tabs that are played at once keep each other's results" {
       "Tea Sellers' Row",
     ]
   }
+}
+
+test "a double click on a crossing opens it, and makes no leap on the path behind the list" {
+  tab = open_game()
+  tab.click("Choose a crossing")
+  row = css(".crossings button", showing: "The Brokers' Shade")
+  tab.point_at(row, 60.0, 15.0)
+  tab.double_click(row)
+  wait(800ms)
+  expect heading(tab) == ["The Brokers' Shade", "0 of 8 leaps · try 1"]
 }
