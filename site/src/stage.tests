@@ -163,3 +163,64 @@ test "the walls, the roofs, the traveler and the bright numbers are drawn at the
   expect markers.map(((step, height)) => color(tab, step, height).r > 200)
     == [true, false, true, true]
 }
+
+type Device = mouse | finger
+
+fn press_picture(tab: BrowserTab, device: Device, x: F64, y: F64) {
+  match device {
+    :mouse => {
+      tab.point_at(css("canvas"), x, y)
+      tab.pointer_down()
+      tab.pointer_up()
+    }
+    :finger => {
+      tab.finger_down(css("canvas"), x, y)
+      tab.finger_up()
+    }
+  }
+}
+
+fn press_twice(tab: BrowserTab, device: Device, button: Str) {
+  box = tab.bounding_box(button)
+  match device {
+    :mouse => {
+      tab.point_at(button, 80.0, 15.0)
+      tab.double_click(button)
+    }
+    :finger => {
+      tab.finger_down(button, 80.0, 15.0)
+      tab.finger_up()
+      press_picture(tab, :finger, box.x + 80.0, box.y + 15.0)
+    }
+  }
+}
+
+// Each window is of a size that puts the button over one of your numbered steps.
+test "a double press on any button that uncovers the path offers nothing, and a later press does" {
+  set_time_limit(120s)
+  (tool, button, width, height) = each(
+    ("Choose a crossing", "The Last Lamp", 390, 800),
+    ("Choose a crossing", "Close", 390, 1000),
+    ("How to play", "Close", 1280, 1200),
+  )
+  device = each(Device.mouse, Device.finger)
+  tab = open_game()
+  tab.resize(width, height)
+  tab.click(tool)
+  wait(800ms)
+  box = tab.bounding_box(button)
+  press_twice(tab, device, button)
+  wait(800ms)
+  expect helpers.says(tab, "How many")
+
+  press_picture(tab, device, box.x + 80.0, box.y + 15.0)
+  expect not helpers.says(tab, "How many")
+}
+
+test "a double click on a numbered step is one offer" {
+  tab = open_game()
+  tab.point_at(css("canvas"), 558.0, 457.0)
+  tab.double_click(css("canvas"))
+  offer(tab, [3, 1, 4, 2])
+  expect tab.is_visible("Both at the gate: 10 fingers each, 1 refusal, 1 try.")
+}
