@@ -16,7 +16,7 @@ import ./sound
 
 // Every offer is the player's, made with a key, a tap on the path or one of the four hands.
 claim never uses Journey.offer except [play.offer]
-claim never uses play.offer except [keys.press, stage.lift_pointer, hands.Offer]
+claim never uses play.offer except [keys.press, stage.click_path, hands.Offer]
 
 // A whole crossing has their path in it, so the page only gets one inside a scene.
 claim never uses Crossing.around except [Scene.new]

@@ -16,6 +16,9 @@ var last_camera = Camera { x: 0.0, zoom: 1.0 }
 var pointers = Pointers()
 var taps = Taps()
 
+// The share under the pointer as it was last lifted, unless that ended a drag or a double tap.
+var tapped: Share? = none
+
 fn window_frame() -> Frame {
   (width, height) = Window.size()
   Frame { width: F64(max(width, 1)), height: F64(max(height, 1)) }
@@ -92,19 +95,27 @@ fn move_pointer(event: PointerEvent) {
 
 fn lift_pointer(event: PointerEvent) {
   is_single_tap = @pointers.lift(event) and event.button == 0 and not @taps.is_double(event)
-  if is_single_tap and share_under(event) is some(share) { play.offer(share) }
+  @tapped = if is_single_tap { share_under(event) } else { none }
+}
+
+// An offer waits for the click, since Stet drops one that ends a double press on something else,
+// such as a dialog that has just closed.
+fn click_path() {
+  if @tapped is some(share) { play.offer(share) }
 }
 
 pub view Stage() {
-  <canvas
-    role="img"
-    aria-label={words.places(play.settled)}
-    class.aiming={play.aim is not none}
-    on.pointerdown={@pointers.press(event)}
-    on.pointermove={move_pointer(event)}
-    on.pointerup={lift_pointer(event)}
-    on.pointercancel={@pointers.cancel(event)}
-    on.pointerleave={play.aim_at(none)}
-    on.mount={await animate(element)}
-  ></canvas>
+  <div role="presentation" on.click={click_path()}>
+    <canvas
+      role="img"
+      aria-label={words.places(play.settled)}
+      class.aiming={play.aim is not none}
+      on.pointerdown={@pointers.press(event)}
+      on.pointermove={move_pointer(event)}
+      on.pointerup={lift_pointer(event)}
+      on.pointercancel={@pointers.cancel(event)}
+      on.pointerleave={play.aim_at(none)}
+      on.mount={await animate(element)}
+    ></canvas>
+  </div>
 }
