@@ -224,3 +224,18 @@ test "a double click on a numbered step is one offer" {
   offer(tab, [3, 1, 4, 2])
   expect tab.is_visible("Both at the gate: 10 fingers each, 1 refusal, 1 try.")
 }
+
+// A browser's menu opens as the button goes down, and the page never hears that it was let go.
+fn open_browser_menu(tab: BrowserTab) {
+  tab.pointer_down()
+  tab.fire_event(css("canvas"), "contextmenu")
+}
+
+test "the picture doesn't stick to the mouse after the browser's menu has opened" {
+  tab = open_game()
+  tab.point_at(css("canvas"), 476.0, 150.0)
+  open_browser_menu(tab)
+  tab.point_at(css("canvas"), 558.0, 150.0)
+  wait(300ms)
+  expect footing(tab) == [0]
+}
