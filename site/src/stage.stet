@@ -104,6 +104,11 @@ fn click_path() {
   if @tapped is some(share) { play.offer(share) }
 }
 
+// The browser's menu takes a mouse button's release, which would leave a drag going on.
+fn release_for_menu(event: PointerEvent) {
+  if not event.touch { @pointers = Pointers() }
+}
+
 pub view Stage() {
   <div role="presentation" on.click={click_path()}>
     <canvas
@@ -114,6 +119,7 @@ pub view Stage() {
       on.pointermove={move_pointer(event)}
       on.pointerup={lift_pointer(event)}
       on.pointercancel={@pointers.cancel(event)}
+      on.contextmenu={release_for_menu(event)}
       on.pointerleave={play.aim_at(none)}
       on.mount={await animate(element)}
     ></canvas>
