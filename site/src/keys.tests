@@ -1,4 +1,4 @@
-import test_tabs { wait }
+import test_tabs { open_tab, wait }
 import ./helpers { are_at, hand, open_game, says }
 
 with test_tabs
@@ -52,4 +52,16 @@ test "no offer is made from behind a dialog" {
   tab.press("escape")
   wait(800ms)
   expect are_at(tab, 0, 0)
+}
+
+test "after a retry, an arrow goes on from the hand that has the focus" {
+  tab = open_game()
+  for key in ["right", "right", "right", "r", "right"] { tab.press(key) }
+  expect tab.is_focused(hand(4))
+}
+
+test "the arrows and Enter make an offer from the title" {
+  tab = open_tab("/")
+  for key in ["right", "right", "right", "enter"] { tab.press(key) }
+  expect says(tab, "They clasp your hand.")
 }

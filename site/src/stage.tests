@@ -239,3 +239,12 @@ test "the picture doesn't stick to the mouse after the browser's menu has opened
   wait(300ms)
   expect footing(tab) == [0]
 }
+
+test "once you've leapt to the step under the pointer, it aims at nothing" {
+  tab = open_game()
+  tab.point_at(css("canvas"), 476.0, 457.0)
+  expect tab.count(css("canvas.aiming")) == 1
+  tab.press("3")
+  wait(800ms)
+  expect tab.count(css("canvas.aiming")) == 0
+}
