@@ -1,4 +1,5 @@
 // The four offers, which are the four places where a hand of five fingers can part.
+import browser
 import ./play
 import ./rules/crossing { Share, rest, shares }
 import ./words
@@ -13,6 +14,11 @@ const hand: List<Finger> = [
   Finger { x: 50, y: 41, lean: 4, length: 27 },
   Finger { x: 58, y: 46, lean: 10, length: 21 },
 ]
+
+pub fn focused() -> Share? {
+  element = try document.active_element
+  shares.first_where(share => element.id == "take-{share}")
+}
 
 pub view Offers() {
   <div class="offers" role="group" aria-label="Your offer">
@@ -30,10 +36,9 @@ view Offer(share: Share) {
     aria-description={words.outlook(play.settled, share)}
     aria-disabled={play.is_in_the_air}
     on.click={if event.click_count != 2 { play.offer(share) }}
-    on.pointerenter={play.aim_at(share)}
-    on.pointerleave={play.aim_at(none)}
-    on.focus={play.aim_at(share)}
-    on.blur={play.aim_at(none)}
+    on.pointerenter={play.point_at(:hand(share))}
+    on.pointerleave={play.point_at(:nothing)}
+    on.focus={play.point_at(:nothing)}
   >
     <Hand share={share}/>
     <span class="terms"><b>"Take {share}"</b> <span>"give {rest(share)}"</span></span>

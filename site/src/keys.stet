@@ -2,6 +2,7 @@
 import widgets/shortcuts { Command, Listener }
 import ./play
 import ./rules/crossing { Share }
+import ./stage
 
 type Wish = offer(Share) | aim_nearer | aim_farther | retry | look
 
@@ -28,14 +29,15 @@ pub fn press(event: KeyEvent) {
 
   match @listener.press(event, commands) else return {
     :offer(share) => play.offer(share)
-    :aim_nearer => focus_on(max((play.aim else 1) - 1, 1))
-    :aim_farther => focus_on(if play.aim is some(aim) { min(aim + 1, 4) } else { 1 })
+    :aim_nearer => focus_on(max((stage.aim() else 1) - 1, 1))
+    :aim_farther => focus_on(if stage.aim() is some(aim) { min(aim + 1, 4) } else { 1 })
     :retry => play.retry()
     :look => play.toggle_whole_crossing()
   }
 }
 
 fn focus_on(share: Share) {
-  play.aim_at(share)
+  play.begin()
+  play.point_at(:nothing)
   Window.focus("take-{share}")
 }

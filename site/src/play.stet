@@ -1,6 +1,7 @@
 // All that the player can do, and the time that it takes to play out.
 import ./game
 import ./paint/camera { Gaze }
+import ./paint/geometry { Point }
 import ./rules/crossing { Share }
 import ./rules/market { Number }
 import ./scene
@@ -10,8 +11,10 @@ import ./sound
 pub var has_begun = false
 pub var event_began = Clock.monotonic()
 
-// The share that the player is thinking of, by pointing at it or giving it the focus.
-pub var aim: Share? = none
+// What the player is pointing at. Which share a pixel stands for changes as you and the camera move.
+pub type Pointing = nothing | hand(Share) | pixel(Point)
+
+pub var pointing = Pointing.nothing
 pub var gaze = Gaze.travelers
 
 pub live is_playing_out = play_out.running
@@ -24,7 +27,12 @@ pub fn seconds_since(start: MonotonicTime) -> F64 { F64((Clock.monotonic() - sta
 
 pub fn begin() { @has_begun = true }
 
-pub fn aim_at(share: Share?) { @aim = share }
+pub fn point_at(target: Pointing) { @pointing = target }
+
+// A hand that was taken from under the pointer, at the end of a try, never heard it leave.
+fn forget_hand() {
+  if @pointing is :hand(_) { @pointing = :nothing }
+}
 
 pub fn look(wanted: Gaze) { @gaze = wanted }
 
@@ -42,13 +50,13 @@ pub fn offer(share: Share) {
 
 pub fn retry() {
   game.retry()
-  @aim = none
+  forget_hand()
   play_out()
 }
 
 pub fn open(number: Number) {
   game.open(number)
-  @aim = none
+  forget_hand()
   play_out()
 }
 

@@ -2,6 +2,7 @@
 import browser
 import extra/gestures { Pointers, Taps }
 import ./game
+import ./hands
 import ./paint/camera { Camera, Frame }
 import ./paint/geometry { Point, step_width, x_of }
 import ./paint/instant { Instant }
@@ -70,17 +71,26 @@ fn this_instant() -> Instant {
     scene: game.current,
     time: if prefers_stillness() { 0.0 } else { play.seconds_since(@opened) },
     age: play.seconds_since(play.event_began),
-    aim: play.aim,
+    aim: aim(),
     gaze: play.gaze,
   }
 }
 
-// The share that would carry you to the step under the pointer, if that's between shawl and ground.
-fn share_under(event: PointerEvent) -> Share? {
-  point = @last_camera.in_picture(@frame, Point(event.x, event.y))
+// The share that would carry you to the step at this pixel, if that's between shawl and ground.
+fn share_at(pixel: Point) -> Share? {
+  point = @last_camera.in_picture(@frame, pixel)
   if not (-220.0 < point.y < 0.0) { return none }
   Share.of((point.x / step_width).round().to_int_clamped() - game.current.journey.you())
 }
+
+live pointed_share: Share? = match play.pointing {
+  :nothing => none
+  :hand(share) => share
+  :pixel(pixel) => share_at(pixel)
+}
+
+// The share that a click would offer, or else the one that Enter would.
+pub fn aim() -> Share? { @pointed_share else hands.focused() }
 
 fn drag_by(pixels: F64) {
   from = if play.gaze is :dragged_to(x) { x } else { @last_camera.x }
@@ -90,12 +100,12 @@ fn drag_by(pixels: F64) {
 
 fn move_pointer(event: PointerEvent) {
   if @pointers.move(event) is some(motion) { drag_by(motion.dx) }
-  play.aim_at(share_under(event))
+  play.point_at(:pixel(Point(event.x, event.y)))
 }
 
 fn lift_pointer(event: PointerEvent) {
   is_single_tap = @pointers.lift(event) and event.button == 0 and not @taps.is_double(event)
-  @tapped = if is_single_tap { share_under(event) } else { none }
+  @tapped = if is_single_tap { share_at(Point(event.x, event.y)) } else { none }
 }
 
 // An offer waits for the click, since Stet drops one that ends a double press on something else,
@@ -114,13 +124,13 @@ pub view Stage() {
     <canvas
       role="img"
       aria-label={words.places(play.settled)}
-      class.aiming={play.aim is not none}
+      class.aiming={@pointed_share is not none}
       on.pointerdown={@pointers.press(event)}
       on.pointermove={move_pointer(event)}
       on.pointerup={lift_pointer(event)}
       on.pointercancel={@pointers.cancel(event)}
       on.contextmenu={release_for_menu(event)}
-      on.pointerleave={play.aim_at(none)}
+      on.pointerleave={play.point_at(:nothing)}
       on.mount={await animate(element)}
     ></canvas>
   </div>
