@@ -155,3 +155,13 @@ test "each hand has as many ochre fingers as it takes, and the rest are indigo" 
   expect [1, 2, 3, 4].map(share => tab.count(css("#take-{share} .yours"))) == [1, 2, 3, 4]
   expect [1, 2, 3, 4].map(share => tab.count(css("#take-{share} .theirs"))) == [4, 3, 2, 1]
 }
+
+test "the way to the next crossing is in view in a window that's both narrow and short" {
+  set_time_limit(120s)
+  tab = open_game()
+  offer(tab, [3, 1, 4, 2])
+  tab.resize(375, 500)
+  wait(300ms)
+  box = tab.bounding_box("Next crossing")
+  expect box.y + box.height <= 500.0
+}
