@@ -2,7 +2,7 @@
 //   step    0 1 2 3 4 5 6 7 8 9 10
 //   yours   # # . # # . # # # . #
 //   theirs  # . # . . . # # . . #
-import test_tabs { css, open_tab, role, wait }
+import test_tabs { BrowserTab, css, open_tab, role, wait }
 import ./helpers { are_at, choose, hand, heading, offer, open_game, says }
 
 with test_tabs
@@ -164,4 +164,41 @@ test "the way to the next crossing is in view in a window that's both narrow and
   wait(300ms)
   box = tab.bounding_box("Next crossing")
   expect box.y + box.height <= 500.0
+}
+
+// The sizes are on both sides of each point at which the layout changes.
+fn expect_to_fit(tab: BrowserTab) {
+  for width in [320, 439, 440, 719, 720] {
+    for height in [320, 519, 520] {
+      tab.resize(width, height)
+      wait(300ms)
+      boxes = tab.bounding_boxes(css("button, h1, p"))
+      for index, box in boxes {
+        expect box.x >= 0.0 and box.x + box.width <= F64(width)
+        expect box.y >= 0.0 and box.y + box.height <= F64(height)
+        expect not boxes[..index].any(other => other.overlaps(box))
+      }
+    }
+  }
+}
+
+test "on each screen, at each size, all the words and buttons are in view and apart" {
+  set_time_limit(300s)
+  tab = open_tab("/")
+  tab.set_frame_rate(4)
+  expect_to_fit(tab)
+  for (keys, words) in [("4", "they squeeze back"), ("3142", "A shadow on the cloth")] {
+    for key in keys.chars {
+      tab.press("{key}")
+      wait(800ms)
+    }
+
+    expect says(tab, words)
+    expect_to_fit(tab)
+  }
+
+  choose(tab, "The Brokers' Shade")
+  offer(tab, [2])
+  expect says(tab, "you woke a camel")
+  expect_to_fit(tab)
 }
