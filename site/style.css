@@ -72,6 +72,7 @@ main > footer {
   text-align: center;
 }
 
+main > footer.low { grid-template: 1fr / 1fr 1fr; gap: 12px; padding: 6px 12px; }
 main > footer p { margin: 0; font-size: clamp(16px, 1.7vw, 21px); line-height: 1.25; text-wrap: balance; }
 .invitation { max-width: 36em; }
 .told { font-style: italic; }
@@ -143,8 +144,6 @@ dialog h2 { font-size: 26px; font-weight: 400; }
   main > header button { width: 34px; min-width: 0; }
 }
 
-/* This matches Frame.footer, which leaves less room in a short window. */
 @media (height < 520px) {
-  main > footer { grid-template: 1fr / 1fr 1fr; gap: 12px; padding: 6px 12px; }
   main > header { padding-block: 4px 12px; }
 }

@@ -32,7 +32,7 @@ view Page() {
   <main class="dark" on.keydown={keys.press(event)}>
     <Stage/>
     if play.has_begun { <Heading/> } else { <Title/> }
-    <footer style.height="{stage.frame.footer()}px">
+    <footer class.low={stage.frame.has_low_footer()} style.min-height="{stage.frame.footer()}px">
       if play.has_begun {
         <Status/>
         <Controls/>

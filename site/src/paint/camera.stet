@@ -7,9 +7,12 @@ const scene_height = 620.0
 // The window, in CSS pixels.
 pub data Frame { width: F64, height: F64 }
 
+// A short window has the words beside the controls, if it's wide enough for both.
+pub fn Frame.has_low_footer(self) -> Bool { @height < 520.0 and @width >= 440.0 }
+
 // The room that's left below the ground for the controls.
 pub fn Frame.footer(self) -> F64 {
-  if @height < 520.0 { 104.0 } else { 196.0 }
+  if @has_low_footer() { 104.0 } else { 196.0 }
 }
 
 pub fn Frame.ground(self) -> F64 { max(@height - @footer(), 1.0) }
