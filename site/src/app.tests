@@ -202,3 +202,11 @@ test "on each screen, at each size, all the words and buttons are in view and ap
   expect says(tab, "you woke a camel")
   expect_to_fit(tab)
 }
+
+test "a screen reader is told of a second refusal that has the same pulses as the first" {
+  tab = open_game()
+  offer(tab, [4])
+  first = tab.texts(css("footer [role=status]"))
+  offer(tab, [1])
+  expect tab.texts(css("footer [role=status]")) != first
+}
