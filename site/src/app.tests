@@ -210,3 +210,19 @@ test "a screen reader is told of a second refusal that has the same pulses as th
   offer(tab, [1])
   expect tab.texts(css("footer [role=status]")) != first
 }
+
+// A screen reader only reads the status when it changes. Three of these offers are refused with the
+// same pulses, and then three are agreed.
+test "every answer changes the status, even if it's the same as the last" {
+  set_time_limit(120s)
+  tab = open_game()
+  choose(tab, "Fodder Lane")
+  for share in [4, 4, 2, 3, 3, 3] {
+    before = tab.texts(css("footer [role=status]"))
+    tab.press("{share}")
+    expect tab.texts(css("footer [role=status]")) != before
+    wait(800ms)
+  }
+
+  expect are_at(tab, 9, 6)
+}
