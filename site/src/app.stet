@@ -95,7 +95,10 @@ view Status() {
   <p role="status">
     <span class="told">{words.status(game.current, play.is_playing_out)}</span>
     if game.current.event is :refused(pulses) {
-      <span class="sr-only">" You feel {pulses.with_noun("pulse", "pulses")}."</span>
+      // A status is only read out when it changes, so the count tells two like refusals apart.
+      <span class="sr-only">
+        " Refusal {game.current.journey.refusals}. You feel {pulses.with_noun("pulse", "pulses")}."
+      </span>
     }
   </p>
 }
