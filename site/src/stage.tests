@@ -315,3 +315,10 @@ test "a pointer that rests on a step aims at that step, from wherever you are" {
   wait(800ms)
   expect helpers.are_at(tab, 4, 6)
 }
+
+test "the picture sharpens when its window is moved to a sharper screen" {
+  tab = open_game()
+  tab.resize(1280, 800, pixel_ratio: 2.0)
+  wait(300ms)
+  expect tab.attribute(css("canvas"), "width") == some("2560")
+}
