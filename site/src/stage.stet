@@ -12,6 +12,7 @@ import ./rules/crossing { Share }
 import ./words
 
 pub var frame = window_frame()
+var sharpness = screen_sharpness()
 var opened = Clock.monotonic()
 var last_camera = Camera { x: 0.0, zoom: 1.0 }
 var pointers = Pointers()
@@ -25,6 +26,8 @@ fn window_frame() -> Frame {
   Frame { width: F64(max(width, 1)), height: F64(max(height, 1)) }
 }
 
+fn screen_sharpness() -> F64 { min(window.device_pixel_ratio, 2.0) }
+
 fn prefers_stillness() -> Bool { Window.matches_media("(prefers-reduced-motion: reduce)") }
 
 fn animate(canvas: HTMLCanvasElement) {
@@ -35,9 +38,9 @@ fn animate(canvas: HTMLCanvasElement) {
 
 fn fit_to_window(canvas: HTMLCanvasElement) {
   @frame = window_frame()
-  sharpness = min(window.device_pixel_ratio, 2.0)
-  canvas.width = @frame.width * sharpness
-  canvas.height = @frame.height * sharpness
+  @sharpness = screen_sharpness()
+  canvas.width = @frame.width * @sharpness
+  canvas.height = @frame.height * @sharpness
 }
 
 // Draws frames until another crossing is opened.
@@ -46,7 +49,7 @@ fn paint_crossing(pen: CanvasRenderingContext2D) {
   var last_frame = Clock.monotonic(), leaps_drawn = 0
   while painter.number == game.current.number {
     now = this_instant()
-    if painter.frame != window_frame() {
+    if painter.frame != window_frame() or @sharpness != screen_sharpness() {
       fit_to_window(pen.canvas)
       painter.resize(@frame, now)
     }
