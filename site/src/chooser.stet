@@ -5,7 +5,7 @@ import ./play
 import ./rules/market
 
 pub view Chooser(on.close) {
-  live last = game.records.first_uncrossed(from: market.chapters.size + 1)
+  live last = game.records.first_uncrossed(from: market.chapter_count + 1)
 
   <Dialog aria-label="Crossings" on.close={on.close()}>
     <h2>"From sunset to nightfall"</h2>

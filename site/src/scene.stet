@@ -46,6 +46,12 @@ pub type Scene {
   claim every method except [offer] {
     @journey.taken.is_empty() or @journey.taken == old @journey.taken
   }
+  // Nor can such a method touch the cloth or the counts, except by a retry or a fresh start.
+  claim every method except [offer] {
+    identical(@journey, old @journey)
+      or identical(@journey, (old @journey).after_retry())
+      or @journey.is_fresh()
+  }
 
 pub fn Scene.new(number: Number) -> Scene {
   claim result.number == number and result.is_fresh()

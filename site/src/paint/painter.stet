@@ -55,7 +55,7 @@ pub fn Painter.resize(edit self, frame: Frame, now: Instant) {
 
 // The sun sets a little further with each of the named crossings.
 fn dusk_at(number: Number) -> Dusk {
-  Dusk { depth: progress(F64(number), 1.0, F64(market.chapters.size)) }
+  Dusk { depth: progress(F64(number), 1.0, F64(market.chapter_count)) }
 }
 
 // Moves the camera this much of the way to where it should be, from 0 to 1.

@@ -6,9 +6,10 @@ import ./night
 pub type Number = Int where it >= 1
 
 // A path is written with # for footing and a dot for a gap. `parting` is said at the gate.
-pub data Chapter { name: Text, yours: Text, theirs: Text, route: Route, parting: Text }
+data Chapter { name: Text, yours: Text, theirs: Text, route: Route, parting: Text }
 
-pub const chapters: List<Chapter> = [
+// This is private because it has the partner's paths in it.
+const chapters: List<Chapter> = [
   Chapter {
     name: "A Hand Under Cloth",
     yours: "##.##.###.#",
@@ -66,6 +67,8 @@ pub const chapters: List<Chapter> = [
     parting: "One last squeeze, with all five fingers. It isn't an offer. You never learn their name.",
   },
 ]
+
+pub const chapter_count = chapters.size
 
 pub fn crossing_at(number: Number) -> Crossing {
   chapter = chapters.get(number - 1) else return night.crossing_from(number)
