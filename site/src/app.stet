@@ -18,6 +18,12 @@ import ./sound
 claim never uses Journey.offer except [play.offer]
 claim never uses play.offer except [keys.press, stage.click_path, hands.Offer]
 
+// A try is only given up, or a cloth left behind, by the controls that are there for it.
+claim never uses game.retry except [play.retry]
+claim never uses play.retry except [keys.press, Controls, Heading]
+claim never uses game.open except [play.open]
+claim never uses play.open except [chooser.Chooser, Onward]
+
 // A whole crossing has their path in it, so the page only gets one inside a scene.
 claim never uses Crossing.around except [Scene.new]
 

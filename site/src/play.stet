@@ -11,8 +11,7 @@ import ./sound
 pub var has_begun = false
 pub var event_began = Clock.monotonic()
 
-// What the player is pointing at. Which share a pixel stands for changes as you and the camera
-// move.
+// What the player is pointing at. A pixel's share changes as you and the camera move.
 pub type Pointing = nothing | hand(Share) | pixel(Point)
 
 pub var pointing = Pointing.nothing
