@@ -84,7 +84,7 @@ pub fn Scene.offer(edit self, share: Share) -> Bool {
     match was.answer_to(share) {
       :clasp => @event == :leapt(share)
       :squeeze(some(asked)) => @event == :refused(asked)
-      :squeeze(none) => @event == :refused(0)
+      :squeeze(none) => false
     }
   }
 
@@ -96,7 +96,7 @@ pub fn Scene.offer(edit self, share: Share) -> Bool {
   @before = before
   @event = match answer {
     :clasp => :leapt(share)
-    :squeeze(pulses) => :refused(pulses.map(asked => Int(asked)) else 0)
+    :squeeze(pulses) => :refused(pulses else panic("a refusal has a counteroffer"))
   }
 
   true

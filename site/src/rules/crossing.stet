@@ -33,6 +33,10 @@ pub type Crossing {
   claim every leaps in 0..=@route.size {
     @yours.has(distance(@route[..leaps])) and @theirs.has(5 * leaps - distance(@route[..leaps]))
   }
+  // Short of the gate, they always have somewhere within four steps to land.
+  claim every step in 0..@gate {
+    any leap in 1..=4 { @theirs.has(step + leap) }
+  }
   // There's nothing to stand on beyond the gate.
   claim every step in @yours { step <= @gate }
   claim every step in @theirs { step <= @gate }
@@ -43,6 +47,12 @@ pub fn Crossing.around(route: Route, yours: [Int], theirs: [Int]) -> Crossing {
   gate = distance(route)
   var your_footing = footing_up_to(gate, yours), their_footing = footing_up_to(gate, theirs)
   for leaps in 0..=route.size {
+    invariant if leaps > 0 {
+      every step in 0..5 * (leaps - 1) - distance(route[..leaps - 1]) {
+        any leap in 1..=4 { their_footing.has(step + leap) }
+      }
+    }
+
     you = distance(route[..leaps])
     your_footing.add(you)
     their_footing.add(fingers * leaps - you)

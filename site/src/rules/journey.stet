@@ -115,6 +115,9 @@ pub fn Journey.offer(edit self, share: Share) -> Answer? {
   claim (result is some(:clasp)) == (is_open and they_would_land)
   claim if result is some(answer) { answer == old @answer_to(share) }
 
+  // A refusal always comes with a counteroffer.
+  claim result is not some(:squeeze(none))
+
   // You jump only when both agree, and the two jumps then add up to five.
   claim if result is some(:clasp) {
     @you() == old @you() + share
