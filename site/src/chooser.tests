@@ -80,3 +80,24 @@ test "a double click on a crossing opens it, and makes no leap on the path behin
   wait(800ms)
   expect heading(tab) == ["The Brokers' Shade", "0 of 8 leaps · try 1"]
 }
+
+// No claim reaches from a key to the scene, or from the ledger to the browser's storage.
+test "an evening of play saves each crossing in turn, and keeps all those before it" {
+  set_time_limit(300s)
+  tab = open_game()
+  tab.resize(400, 400)
+  tab.set_frame_rate(1)
+  var results = List<Text>()
+  for number in 1..=9 {
+    for share in market.crossing_at(number).route {
+      tab.press("{share}")
+      wait(800ms)
+    }
+
+    results.push("[{number},1]")
+    expect tab.stored(:local, "five-fingers") == some(`{"best_tries":[` + results.join(",") + "]}")
+    tab.press("enter")
+  }
+
+  expect heading(tab)[0] == "Night Crossing 2"
+}
