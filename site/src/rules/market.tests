@@ -27,7 +27,7 @@ test "in every later chapter, always taking the most that you can leaves you str
 }
 
 test "a night crossing is the same each time, differs from the last, and is seldom crossed by luck" {
-  number = each(9..40)
+  number = each(9..=40)
   laid = crossing_at(number)
   expect laid == crossing_at(number) and laid != crossing_at(number - 1)
   expect laid.gate is 20 | 30
