@@ -8,9 +8,15 @@ It's a web page that draws on a 2D canvas, written in Stet. Stet's pages are exp
     stet prove          # proves the rules
     stet test           # runs the tests, which need Chromium
 
+## Questions for the owner
+
+- **Should a crossing that's under way be kept?** A reload, or a look at another crossing, loses the cloth with no warning. It also sets the tries back to one, so someone who has learned the route can record "1 try". The alternative is to save the cloth and the counts for each crossing.
+- **Should greed always fail at night too?** Always taking the most gets across 77 of the first 2,000 night crossings, starting with the 15th. Ruling that out would change crossings that people may have results for.
+- **Will there be a ninth named crossing?** It would take Night Crossing 1's number, and so its saved result. The saves would have to be renumbered first.
+
 ## Playing
 
-Choose one of the four hands, click a numbered step, or press 1 to 4. The arrow keys aim, and Enter then offers. R goes back to the start. V shows the whole crossing, and a drag looks along it.
+Choose one of the four hands, click a numbered step, or press 1 to 4. The arrow keys aim, and Enter then offers. The dotted leap is the one under the pointer, or else the one that Enter would offer. R goes back to the start. V shows the whole crossing, and a drag looks along it.
 
 On the shawl, the handprint is where your partner stands, an indigo stain is footing that you've felt, and a red cross is a gap. The browser keeps your fewest tries at each crossing, but not a crossing that's under way.
 
@@ -28,11 +34,11 @@ The brief left these open:
 These are claims in rules/, scene.stet, game.stet and app.stet, and hold for every crossing and every series of offers.
 
 - **You jump only when both agree.** A clasp moves you by your share and them by the rest of five. A refusal moves nobody. Nothing else on the page moves anyone forward, and only the keys, the path and the four hands can make an offer.
-- **Your partner is honest.** They refuse exactly when they would fall, and they never fall. They counter as described above whenever they have a leap that they can land, and the scene has a pulse for each finger that they ask for.
+- **Your partner is honest.** They refuse exactly when they would fall, and they never fall. Every refusal comes with a counteroffer, chosen as described above, and the scene has a pulse for each finger that they ask for.
 - **Every crossing can bring you both to the gate.** Whatever has happened so far, a retry and then the right offers do that.
 - **What you learn is true.** A step that's known as footing or as a gap is one. A clasp makes its landing known, a refusal its gap, and a counteroffer its footing.
 - **You learn nothing else.** A crossing begins with their path hidden between the start and the gate, and an answer shows no other step, until you've both arrived.
-- **A retry** puts you both at the start, on the same crossing, with all that you've felt. But once the last leap is agreed, even while it's in the air, a retry starts afresh, with a clean cloth and new counts.
+- **A retry** puts you both at the start, on the same crossing, with all that you've felt. But once the last leap is agreed, even while it's in the air, a retry starts afresh, with a clean cloth and new counts. Only the keys and the buttons above and below the picture can retry, and only the list and "Next crossing" can open a crossing.
 - **The counts are exact.** A crossing begins at try 1, with no refusals. Each refusal is counted once, and a retry adds a try if you had left the start. Nothing else changes them, short of starting afresh.
 - **You're stranded** exactly when you haven't fallen or arrived, and each of the four leaps is known to drop one of you. That's never while some leap could still land you both. If none can, it's by the time that you've offered each one that you could land.
 - **A best result is one that you played.** It's recorded only when you've both arrived, under that crossing's number, with that journey's tries. Playing again never loses one or makes one worse.
@@ -40,7 +46,8 @@ These are claims in rules/, scene.stet, game.stet and app.stet, and hold for eve
 ### Where the proofs stop
 
 - They cover the scene that the page holds, and each of game.stet's three ways to change it. A fourth would need its own claim. That part rests on Stet's experimental model of a page.
-- They don't say that a key or a click passes on the right share, that an arrival does get recorded and saved, or what's drawn and written from the scene. Those are only tested.
+- They don't say that a key or a click passes on the right share, that an arrival does get recorded, that saving it keeps the browser's other results, or what's drawn and written from the scene. Those are only tested.
+- They keep the page from reading the partner's path, but a new function in rules/ could still give it out.
 - They're about calls that return. That laying a crossing and playing it never panic is only tested, with generated numbers and moves.
 - That a night crossing's route gives each of you half of the fingers is checked at run time, as it's laid.
 
@@ -52,7 +59,9 @@ These are claims in rules/, scene.stet, game.stet and app.stet, and hold for eve
 - In the second to eighth crossings, always taking the most strands you. The first 32 night crossings can be made, and are seldom crossed by luck.
 - A crossing keeps its number, which its best result is saved by. Both paths are written out for the eight named crossings, and for night crossings 1 to 12, 100 and 1,000.
 - A result is saved as the last leap is agreed, and outlasts a retry, a reload and another tab's save.
-- The words, the counts as they're shown, the keys, the pointer and the fit on a phone.
+- The words, the counts as they're shown, the keys, the pointer and the dotted leap. A double press on a dialog's button makes no offer on the path behind it.
+- Each answer changes the status that a screen reader is given. Nobody has tried it with one.
+- The words and buttons fit windows from 320 by 320 up. In the very smallest, the heading lies over the shawl.
 
 The rest of the painting was checked by eye. The order of the sounds is tested, but nobody has listened to them or felt the vibration.
 
