@@ -8,17 +8,11 @@ It's a web page that draws on a 2D canvas, written in Stet. Stet's pages are exp
     stet prove          # proves the rules
     stet test           # runs the tests, which need Chromium
 
-## Questions for the owner
-
-- **Should a crossing that's under way be kept?** A reload, or a look at another crossing, loses the cloth with no warning. It also sets the tries back to one, so someone who has learned the route can record "1 try". The alternative is to save the cloth and the counts for each crossing.
-- **Should greed always fail at night too?** Always taking the most gets across 77 of the first 2,000 night crossings, starting with the 15th. Ruling that out would change crossings that people may have results for.
-- **Will there be a ninth named crossing?** It would take Night Crossing 1's number, and so its saved result. The saves would have to be renumbered first.
-
 ## Playing
 
 Choose one of the four hands, click a numbered step, or press 1 to 4. The arrow keys aim, and Enter then offers. The dotted leap is the one under the pointer, or else the one that Enter would offer. R goes back to the start. V shows the whole crossing, and a drag looks along it.
 
-On the shawl, the handprint is where your partner stands, an indigo stain is footing that you've felt, and a red cross is a gap. The browser keeps your fewest tries at each crossing, but not a crossing that's under way.
+On the shawl, the handprint is where your partner stands, an indigo stain is footing that you've felt, and a red cross is a gap. The browser keeps your fewest tries at each crossing, and each crossing that's under way.
 
 The brief left these open:
 
@@ -28,6 +22,23 @@ The brief left these open:
 - The two paths are the same length, and you have to land at the gate on the same leap. So what you take early, you have to give back.
 - A retry keeps what you've felt, until the last leap is agreed. After that it starts the crossing afresh.
 - Heights are only for the eye, and an offer that's made in the air is ignored.
+- Greed may sometimes get across at night, so every night crossing stays as it's laid.
+- There will be no ninth named crossing ahead of the night ones, and each result stays with the crossing that it was made on.
+
+## What's kept
+
+- A crossing is under way from its first answered offer until its last leap is agreed. After that, only its result is kept. Any number can be under way, and the list says which.
+- Coming back finds it just as you left it, even fallen or stranded, and counts nothing. A leap that was in the air has landed, and nothing is played out or sounded again.
+- The page opens on the crossing where you last made an offer, if that's still under way, and otherwise on the first uncrossed one.
+- Two tabs keep each other's results, and each other's play on different crossings. On the same crossing, the tab that moved last wins.
+- A kept crossing that can't be read, or that would break a rule of the game, starts afresh. A result under 1 counts as none. Neither takes anything else with it.
+- If the browser won't save, the game still plays.
+
+These must always hold:
+
+- Leaving a crossing that's under way and coming back changes nothing: every later offer and retry goes exactly as if you had stayed.
+- Whatever the browser has saved, the page opens, your partner never stands on a gap, and every mark on the cloth is true.
+- No best result that you played is ever lost or made worse.
 
 ## What's proved
 
