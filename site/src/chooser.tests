@@ -1,5 +1,5 @@
 import test_tabs { css, open_blank_tab, wait }
-import ./helpers { are_at, choose, hand, heading, offer, open_game }
+import ./helpers { are_at, choose, hand, heading, noted, offer, open_game, open_saved }
 
 with test_tabs
 
@@ -100,4 +100,14 @@ test "an evening of play saves each crossing in turn, and keeps all those before
   }
 
   expect heading(tab)[0] == "Night Crossing 2"
+}
+
+test "a result under 1 counts as none, and the other results stay" {
+  set_time_limit(120s)
+  tab = open_saved([("five-fingers", `{"best_tries":[[1,0],[2,-3],[3,4]]}`)])
+  expect heading(tab)[0] == "A Hand Under Cloth"
+  expect noted(tab) == ["Tea Sellers' Row crossed in 4 tries"]
+  offer(tab, [3, 1, 4, 2])
+  expect noted(tab)
+    == ["A Hand Under Cloth crossed in 1 try", "Tea Sellers' Row crossed in 4 tries"]
 }

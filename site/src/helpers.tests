@@ -1,7 +1,17 @@
-import test_tabs { BrowserTab, css, open_tab, wait }
+import test_tabs { BrowserTab, css, open_blank_tab, open_tab, wait }
 
 pub fn open_game() -> BrowserTab {
   tab = open_tab("/")
+  tab.set_frame_rate(4)
+  tab.click("Take their hand")
+  tab
+}
+
+// Opens the game in a browser that has saved each of these texts under its key.
+pub fn open_saved(saves: [(Text, Text)]) -> BrowserTab {
+  tab = open_blank_tab()
+  for (key, text) in saves { tab.store(:local, key, text) }
+  tab.visit("/")
   tab.set_frame_rate(4)
   tab.click("Take their hand")
   tab
@@ -28,4 +38,12 @@ pub fn heading(tab: BrowserTab) -> List<Text> { tab.texts(css("main > header hgr
 pub fn choose(tab: BrowserTab, name: Str) {
   tab.click("Choose a crossing")
   tab.click(css(".crossings button", showing: name))
+}
+
+// The rows of the list that say more than a crossing's name.
+pub fn noted(tab: BrowserTab) -> List<Text> {
+  tab.click("Choose a crossing")
+  rows = tab.texts(css(".crossings li:has(small)"))
+  tab.click("Close")
+  rows
 }
