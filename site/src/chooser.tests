@@ -111,3 +111,14 @@ test "a result under 1 counts as none, and the other results stay" {
   expect noted(tab)
     == ["A Hand Under Cloth crossed in 1 try", "Tea Sellers' Row crossed in 4 tries"]
 }
+
+test "whatever is saved in place of one result, just the possible results are listed" {
+  set_time_limit(120s)
+  entry = each("[2,0]", "[2,0.5]", "[2,-1e30]", `[2,"one"]`, "[2]", "null", "[3,0]", "[3,9]")
+  tab = open_saved([("five-fingers", `{"best_tries":[[1,1],[3,4],` + entry + ",[4,2]]}")])
+  expect noted(tab) == [
+    "A Hand Under Cloth crossed in 1 try",
+    "Tea Sellers' Row crossed in 4 tries",
+    "The Water Troughs crossed in 2 tries",
+  ]
+}

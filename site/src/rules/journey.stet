@@ -19,6 +19,7 @@ pub type Journey {
 }
   // Whatever is offered, the partner never falls.
   claim @crossing.theirs.has(5 * @taken.size - distance(@taken))
+  claim @tries >= 1
 
 pub fn Journey.new(crossing: Crossing) -> Journey {
   claim result.is_on(crossing) and result.is_fresh()

@@ -4,6 +4,8 @@ import ./journey { Journey }
 import ./market { Number }
 
 pub type Ledger { pub readonly best_tries: Map<Int, Int> = Map() }
+  // A result can always be matched by playing.
+  claim every _, best in @best_tries { best >= 1 }
 pub Ledger is Json
 
 pub fn Ledger.new() -> Ledger {
