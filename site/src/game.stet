@@ -8,7 +8,7 @@ import ./rules/ledger { Ledger }
 import ./rules/market { Number }
 import ./scene { Scene }
 
-live saved = storage.slot("five-fingers", Ledger())
+live saved = storage.slot("five-fingers", Ledger(), from_text: ledger.from_text)
 pub live records = @saved.value
 
 pub var current = Scene(@records.first_uncrossed())

@@ -6,12 +6,44 @@ import ./market { Number }
 pub type Ledger { pub readonly best_tries: Map<Int, Int> = Map() }
   // A result can always be matched by playing.
   claim every _, best in @best_tries { best >= 1 }
+
 pub Ledger is Json
 
 pub fn Ledger.new() -> Ledger {
   claim result.best_tries.size == 0
 
   Ledger {}
+}
+
+pub fn from_text(text: Str) -> Ledger? {
+  some(json.decode_saved<Ledger>(text)) catch _ { salvage(text) }
+}
+
+// Reads each result by itself, so that a bad one takes no other with it.
+fn salvage(text: Str) -> Ledger? {
+  saved = json.parse(text) catch _ { return none }
+  entries = try saved.at("best_tries").as_list()
+  from_results(entries.filter_map(entry => json.try_decode<(Int, Int)>(entry.json())))
+}
+
+fn from_results(results: [(Int, Int)]) -> Ledger {
+  // Every possible result stays, unless its crossing has a better one, and none is made up.
+  claim every (number, tries) in results {
+    if tries >= 1 {
+      result.best_tries.get(number) is some(best) and best <= tries
+    }
+  }
+
+  claim every number, best in result.best_tries { results.has((number, best)) }
+
+  var best_tries = Map<Int, Int>()
+  for (number, tries) in results {
+    if tries >= 1 {
+      best_tries[number] = min(tries, best_tries.get(number) else tries)
+    }
+  }
+
+  Ledger { best_tries }
 }
 
 pub fn Ledger.record(edit self, number: Number, journey: Journey) {

@@ -20,3 +20,7 @@ test "the best is kept, and play resumes at the first crossing that hasn't been 
   expect ledger.best_tries.get(1) == some(2)
   expect ledger.first_uncrossed() == 2 and ledger.first_uncrossed(from: 4) == 5
 }
+
+test "any results that the game has saved are read back" (ledger: Ledger) {
+  expect from_text(json.encode(ledger)) == some(ledger)
+}
