@@ -2,7 +2,7 @@
 //   step    0 1 2 3 4 5 6 7 8 9 10
 //   yours   # # . # # . # # # . #
 //   theirs  # . # . . . # # . . #
-import test_tabs { BrowserTab, TestColor, css, wait }
+import test_tabs { BoundingBox, BrowserTab, TestColor, css, wait }
 import ./helpers { hand, offer, open_game }
 import ./paint/instant { Arc }
 import ./paint/layout { their_spot }
@@ -337,5 +337,22 @@ test "the canvas follows each change of window or screen, up to twice the window
     wait(300ms)
     sides = ["width", "height"].map(side => tab.attribute(css("canvas"), side) else "")
     expect sides.join(" by ") == pixels
+  }
+}
+
+// At 320 by 320 the ground is at 124, and the picture is a fifth of its size.
+test "in the smallest window, the handprint, the pulses and the stains are clear of the heading" {
+  tab = open_game()
+  tab.resize(320, 320, pixel_ratio: 2.0)
+  tab.press("4")
+  wait(2s)
+  heading = tab.bounding_boxes(css("main > header, main > header *"))
+  for (step, height) in [(0, 332.0), (1, 332.0), (2, 332.0), (1, 288.0), (2, 288.0)] {
+    (x, y) = (160.0 + F64(step - 5) * 84.0 / 5.0, 124.0 - height / 5.0)
+    mark = BoundingBox { x: x - 7.0, y: y - 7.0, width: 14.0, height: 14.0 }
+    expect not heading.any(box => box.overlaps(mark))
+
+    // Each mark is darker than the bare cloth.
+    expect tab.color_at(css("canvas"), x, y).g < tab.color_at(css("canvas"), 135.0, y).g - 15
   }
 }
