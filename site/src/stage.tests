@@ -6,6 +6,8 @@ import test_tabs { BoundingBox, BrowserTab, TestColor, css, wait }
 import ./helpers { hand, offer, open_game }
 import ./paint/instant { Arc }
 import ./paint/layout { their_spot }
+import ./paint/shawl
+import ./rules/market
 
 with test_tabs
 
@@ -354,5 +356,23 @@ test "in the smallest window, the handprint, the pulses and the stains are clear
 
     // Each mark is darker than the bare cloth.
     expect tab.color_at(css("canvas"), x, y).g < tab.color_at(css("canvas"), 135.0, y).g - 15
+  }
+}
+
+// Every mark is below the top hem, which is highest when the camera is at its closest. The sizes
+// are the shortest of each layout, from its narrowest to its widest.
+test "on each crossing, at each size, the whole heading is in view and above the shawl" {
+  set_time_limit(300s)
+  (width, height) = (each(320, 439, 440, 1280), each(320, 520))
+  window = Frame { width: F64(width), height: F64(height) }
+  hem = window.ground() + shawl.top_hem * window.closest_zoom()
+  tab = open_game()
+  tab.resize(width, height)
+  for number in 1..=9 {
+    helpers.choose(tab, market.name(number))
+    expect not tab.overflows_horizontally(css("h1"))
+    for box in tab.bounding_boxes(css("main > header, main > header *")) {
+      expect box.y + box.height <= hem and box.x + box.width <= window.width
+    }
   }
 }

@@ -4,7 +4,7 @@ import ./brush { Pen, line }
 import ./geometry { Point, Span, ease, mix, progress, x_of }
 import ./pigments { Pigment, cotton, madder, ochre, plum, sand }
 
-const top_hem = -404.0
+pub const top_hem = -404.0
 const bottom_hem = -242.0
 const thread_spacing = 14.0
 
