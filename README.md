@@ -72,7 +72,7 @@ These are claims in rules/, scene.stet, game.stet and app.stet, and hold for eve
 - A result is saved as the last leap is agreed, and outlasts a retry, a reload and another tab's save.
 - The words, the counts as they're shown, the keys, the pointer and the dotted leap. A double press on a dialog's button makes no offer on the path behind it.
 - Each answer changes the status that a screen reader is given. Nobody has tried it with one.
-- The words and buttons fit windows from 320 by 320 up. In the very smallest, the heading lies over the shawl.
+- The words and buttons fit windows from 320 by 320 up. The heading ends above the shawl.
 
 The rest of the painting was checked by eye. The order of the sounds is tested, but nobody has listened to them or felt the vibration.
 

@@ -29,7 +29,7 @@ button.primary {
   font-weight: 700;
 }
 
-/* The heading, in the sky. */
+/* The heading, in the sky. It never wraps, since it has to end above the shawl. */
 
 main > header {
   position: fixed;
@@ -41,6 +41,8 @@ main > header {
   background: linear-gradient(rgb(31 22 48 / 0.6), transparent);
 }
 
+main > header hgroup { min-width: 0; white-space: nowrap; }
+main > header hgroup > * { overflow-x: clip; text-overflow: ellipsis; }
 main > header h1 { margin: 0; font-size: clamp(19px, 2.4vw, 28px); font-weight: 400; line-height: 1.2; }
 main > header p { margin: 0; color: inherit; font-size: 16px; font-style: italic; }
 main > header nav { display: flex; }
@@ -141,9 +143,22 @@ dialog h2 { font-size: 26px; font-weight: 400; }
 }
 
 @media (width < 440px) {
-  main > header button { width: 34px; min-width: 0; }
+  main > header h1 { font-size: clamp(16px, 5vw, 19px); }
+  main > header p { font-size: clamp(14px, 4.3vw, 16px); }
+  main > header button { width: clamp(28px, 10vw - 4px, 34px); min-width: 0; }
 }
 
 @media (height < 520px) {
   main > header { padding-block: 4px 12px; }
+}
+
+/* At 320 high, there are 43 pixels of sky above the shawl, and the lowest are bright. */
+@media (width < 440px) and (height < 520px) {
+  main > header {
+    padding-block: 2px clamp(0px, 20vh - 62px, 12px);
+    background: linear-gradient(rgb(31 22 48 / 0.6) 75%, transparent);
+  }
+
+  main > header h1, main > header p { line-height: 1.1; }
+  main > header button { height: 38px; min-height: 0; }
 }

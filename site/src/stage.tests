@@ -363,16 +363,19 @@ test "in the smallest window, the handprint, the pulses and the stains are clear
 // are the shortest of each layout, from its narrowest to its widest.
 test "on each crossing, at each size, the whole heading is in view and above the shawl" {
   set_time_limit(300s)
-  (width, height) = (each(320, 439, 440, 1280), each(320, 520))
-  window = Frame { width: F64(width), height: F64(height) }
-  hem = window.ground() + shawl.top_hem * window.closest_zoom()
   tab = open_game()
-  tab.resize(width, height)
   for number in 1..=9 {
     helpers.choose(tab, market.name(number))
-    expect not tab.overflows_horizontally(css("h1"))
-    for box in tab.bounding_boxes(css("main > header, main > header *")) {
-      expect box.y + box.height <= hem and box.x + box.width <= window.width
+    for width in [320, 439, 440, 1280] {
+      for height in [320, 520] {
+        tab.resize(width, height)
+        window = Frame { width: F64(width), height: F64(height) }
+        hem = window.ground() + shawl.top_hem * window.closest_zoom()
+        expect not tab.overflows_horizontally(css("h1"))
+        for box in tab.bounding_boxes(css("main > header, main > header *")) {
+          expect box.y + box.height <= hem and box.x + box.width <= window.width
+        }
+      }
     }
   }
 }
