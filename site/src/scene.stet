@@ -25,6 +25,9 @@ pub fn Event.seconds(self) -> F64 {
   }
 }
 
+// An offer of this share, with how it was answered, or a retry.
+pub type Move = agreed(Share) | refused(Share) | retried
+
 // The page can only change a scene by the methods below.
 pub type Scene {
   pub readonly number: Number,
@@ -34,6 +37,8 @@ pub type Scene {
   pub readonly before: Journey,
   // Your shares in the try before this one.
   pub readonly last_try: List<Share> = [],
+  // All that has changed the scene since it was fresh, from which replay.stet can make it again.
+  pub readonly moves: List<Move> = [],
 }
   claim @journey.is_on(market.crossing_at(@number)) and @before.is_on(market.crossing_at(@number))
   // The event that's played out is what really happened.
@@ -42,6 +47,7 @@ pub type Scene {
     :leapt(share) => @journey.taken == @before.taken + [share]
     :refused(_) => @journey.taken == @before.taken
   }
+  claim if @moves.is_empty() { @event == :started }
   // Nothing but an offer moves anyone forward, even a method that's added later.
   claim every method except [offer] {
     @journey.taken.is_empty() or @journey.taken == old @journey.taken
@@ -61,7 +67,11 @@ pub fn Scene.new(number: Number) -> Scene {
 }
 
 pub spec fn Scene.is_fresh(self) -> Bool {
-  @journey.is_fresh() and @event == :started and @last_try.is_empty()
+  @journey.is_fresh() and @event == :started and @last_try.is_empty() and @moves.is_empty()
+}
+
+pub fn Scene.is_under_way(self) -> Bool {
+  not @moves.is_empty() and @journey.standing() != :arrived
 }
 
 // Returns false if the try is over, so that there was no answer.
@@ -91,9 +101,13 @@ pub fn Scene.offer(edit self, share: Share) -> Bool {
   // So all that Journey.offer claims, of the cloth and the counts, holds for the scene too.
   claim identical(@journey, was.after_offer(share))
 
+  // It's under way from the first answer until the last leap is agreed.
+  claim if result { @is_under_way() == (@journey.standing() != :arrived) }
+
   before = copy @journey
   answer = @journey.offer(share) else return false
   @before = before
+  @moves.push(if answer == :clasp { :agreed(share) } else { :refused(share) })
   @event = match answer {
     :clasp => :leapt(share)
     :squeeze(pulses) => :refused(pulses else panic("a refusal has a counteroffer"))
@@ -116,11 +130,14 @@ pub fn Scene.retry(edit self) {
       and every step: Int { @journey.feeling(step) == was.feeling(step) }
   }
 
+  claim @is_under_way() == old @is_under_way()
+
   if @journey.standing() == :arrived {
     self = Scene(@number)
     return
   }
 
+  if @event != :started { @moves.push(:retried) }
   if not @journey.taken.is_empty() { @last_try = @journey.taken }
   @journey.retry()
   @before = @journey

@@ -1,9 +1,9 @@
-type Move = offer(Share) | retry
+type Wish = offer(Share) | retry
 
 // The claims are only about calls that return, so this also looks for a panic.
 test "any number has a crossing, and after any moves it can still be made" (
   number: Number,
-  moves: List<Move>,
+  moves: List<Wish>,
 ) {
   set_time_limit(120s)
   var played = Scene(number)
