@@ -4,8 +4,10 @@ import ./chooser { Chooser }
 import ./game
 import ./guide { Instructions, Invitation, Title }
 import ./hands { Offers }
+import ./kept
 import ./keys
 import ./play
+import ./replay
 import ./rules/crossing { Crossing }
 import ./rules/journey { Journey }
 import ./rules/market
@@ -15,8 +17,11 @@ import ./words
 import ./sound
 
 // Every offer is the player's, made with a key, a tap on the path or one of the four hands.
-claim never uses Journey.offer except [play.offer]
+claim never uses Journey.offer except [play.offer, replay.resume]
 claim never uses play.offer except [keys.press, stage.click_path, hands.Offer]
+
+// Offers are only made again from what was kept, so the page can't try their path that way.
+claim never uses replay.resume except [kept.scene_at]
 
 // A try is only given up, or a cloth left behind, by the controls that are there for it.
 claim never uses game.retry except [play.retry]
@@ -28,7 +33,7 @@ claim never uses play.open except [chooser.Chooser, Onward]
 claim never uses Crossing.around except [Scene.new]
 
 // Nothing else writes to the browser's storage, so nothing can go around the ledger.
-claim never uses Storage.set except [game.record_if_arrived, sound.toggle]
+claim never uses Storage.set except [game.record_if_arrived, kept.put, sound.toggle]
 
 type Panel = chooser | instructions
 

@@ -1,17 +1,18 @@
 // The scene that's being played, and the best results. No other file can change them.
 //
-// The functions that change the scene call no action or port, since the prover would then have to
-// assume that it had been changed again. play.stet adds the timing and the sound.
+// An offer and a retry call no action or port, since the prover would then have to
+// assume that the scene had been changed again. play.stet adds the saving, the timing and the
+// sound.
 import storage
+import ./kept
 import ./rules/crossing { Share }
 import ./rules/ledger { Ledger }
 import ./rules/market { Number }
-import ./scene { Scene }
 
 live saved = storage.slot("five-fingers", Ledger(), from_text: ledger.from_text)
 pub live records = @saved.value
 
-pub var current = Scene(@records.first_uncrossed())
+pub var current = kept.scene_at(@records.first_uncrossed())
 
 // Returns false if the try is over, so that there was no answer.
 pub fn offer(share: Share) -> Bool {
@@ -21,19 +22,29 @@ pub fn offer(share: Share) -> Bool {
   @current.offer(share)
 }
 
-pub fn retry() {
+// Returns false if there's nothing new to keep.
+pub fn retry() -> Bool {
   claim identical(@current, (old @current).after_retry())
 
+  is_move = @current.is_under_way() and @current.event != :started
   @current.retry()
+  is_move
 }
 
 pub fn open(number: Number) {
-  claim @current.number == number and @current.is_fresh()
+  claim @current.number == number and (@current.is_fresh() or @current.is_under_way())
 
-  @current = Scene(number)
+  @current = kept.scene_at(number)
 }
 
-pub fn record_if_arrived() {
+// This is only called after a move, so that a tab which is just looking can't undo another's play.
+pub fn save() {
+  // At the gate this drops the moves, which makes room for the result if storage is full.
+  kept.put(@current)
+  record_if_arrived()
+}
+
+fn record_if_arrived() {
   played = copy @current
   if played.journey.standing() != :arrived { return }
   @saved.change(it => it.record(played.number, played.journey))

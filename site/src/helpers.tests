@@ -17,6 +17,11 @@ pub fn open_saved(saves: [(Text, Text)]) -> BrowserTab {
   tab
 }
 
+pub fn reload(tab: BrowserTab) {
+  tab.reload()
+  tab.click("Take their hand")
+}
+
 pub fn hand(share: Int) -> Text { "Take {share}, give {5 - share}" }
 
 // Makes each offer, and leaves time for a leap to land.

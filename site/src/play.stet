@@ -2,6 +2,7 @@
 import ./game
 import ./paint/camera { Gaze }
 import ./paint/geometry { Point }
+import ./paint/instant { long_past }
 import ./rules/crossing { Share }
 import ./rules/market { Number }
 import ./scene
@@ -9,7 +10,9 @@ import ./score
 import ./sound
 
 pub var has_begun = false
-pub var event_began = Clock.monotonic()
+
+// This is none if the scene's event came before the crossing was opened.
+var event_began: MonotonicTime? = none
 
 // What the player is pointing at. A pixel's share changes as you and the camera move.
 pub type Pointing = nothing | hand(Share) | pixel(Point)
@@ -25,6 +28,8 @@ pub live settled = if @is_playing_out { game.current.before } else { game.curren
 
 pub fn seconds_since(start: MonotonicTime) -> F64 { F64((Clock.monotonic() - start).ms()) / 1000.0 }
 
+pub fn event_age() -> F64 { seconds_since(@event_began else return long_past) }
+
 pub fn begin() { @has_begun = true }
 
 pub fn point_at(target: Pointing) { @pointing = target }
@@ -36,6 +41,10 @@ fn forget_hand() {
 
 pub fn look(wanted: Gaze) { @gaze = wanted }
 
+fn forget_drag() {
+  if @gaze is :dragged_to(_) { @gaze = :travelers }
+}
+
 pub fn toggle_whole_crossing() {
   @gaze = if @gaze == :whole_crossing { :travelers } else { :whole_crossing }
 }
@@ -44,26 +53,30 @@ pub fn toggle_whole_crossing() {
 pub fn offer(share: Share) {
   begin()
   if @is_in_the_air or not game.offer(share) { return }
-  game.record_if_arrived()
+  game.save()
   play_out()
 }
 
 pub fn retry() {
-  game.retry()
+  if game.retry() { game.save() }
   forget_hand()
   play_out()
 }
 
+// This cuts short what was playing out, and doesn't play the opened crossing's last event again.
 pub fn open(number: Number) {
   game.open(number)
   forget_hand()
-  play_out()
+  forget_drag()
+  @event_began = none
+  play_out.stop()
+  sound.perform([])
 }
 
 action play_out() {
   restart if running
 
-  if @gaze is :dragged_to(_) { @gaze = :travelers }
+  forget_drag()
   @event_began = Clock.monotonic()
   sound.perform(score.cues(game.current))
   await sleep(scene.duration(game.current.event.seconds()))

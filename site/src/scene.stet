@@ -1,5 +1,6 @@
 // All that the page shows. An offer changes the journey at once, and its event then takes a moment
 // to play out, so nothing is left half done if that's interrupted.
+import json { Json }
 import ./rules/crossing { Share }
 import ./rules/journey { Journey }
 import ./rules/market { Number }
@@ -27,6 +28,7 @@ pub fn Event.seconds(self) -> F64 {
 
 // An offer of this share, with how it was answered, or a retry.
 pub type Move = agreed(Share) | refused(Share) | retried
+pub Move is Json
 
 // The page can only change a scene by the methods below.
 pub type Scene {

@@ -73,7 +73,7 @@ fn this_instant() -> Instant {
   Instant {
     scene: game.current,
     time: if prefers_stillness() { 0.0 } else { play.seconds_since(@opened) },
-    age: play.seconds_since(play.event_began),
+    age: play.event_age(),
     aim: aim(),
     gaze: play.gaze,
   }

@@ -379,3 +379,46 @@ test "on each crossing, at each size, the whole heading is in view and above the
     }
   }
 }
+
+test "the marks on the cloth outlast a look at another crossing" {
+  set_time_limit(120s)
+  tab = open_game()
+  helpers.choose(tab, "The Greedy Wall")
+  offer(tab, [3, 2, 4])
+  helpers.choose(tab, "Tea Sellers' Row")
+  helpers.choose(tab, "The Greedy Wall")
+  tab.click("Try again")
+  wait(3s)
+  expect footing(tab) == [0, 2, 3] and gaps(tab) == [5]
+}
+
+type Absence = reload | other_crossing
+
+fn leave_and_come_back(tab: BrowserTab, absence: Absence) {
+  match absence {
+    :reload => helpers.reload(tab)
+    :other_crossing => {
+      helpers.choose(tab, "The Greedy Wall")
+      helpers.choose(tab, "A Hand Under Cloth")
+    }
+  }
+}
+
+test "on coming back, a refusal's pulses are all there at once, and a leap raises no dust" {
+  set_time_limit(120s)
+  absence = each(Absence.reload, Absence.other_crossing)
+  tab = open_game()
+  tab.press("4")
+  leave_and_come_back(tab, absence)
+  wait(300ms)
+  expect footing(tab) == [0, 2] and gaps(tab) == [1] and pressed(tab) == [0, 1, 2]
+
+  tab.press("3")
+  leave_and_come_back(tab, absence)
+  for _ in 0..4 {
+    wait(300ms)
+
+    // This is the height of a white shirt, on someone who stands on the first roof.
+    expect steps(tab, 174.0, pixel => pixel.b > 190) == [3] and dust(tab) == ([], [])
+  }
+}

@@ -4,12 +4,15 @@ import ../scene { Scene, clasp_time, landing_time }
 import ./camera { Gaze }
 import ./geometry { Point, progress }
 
+// An age, in seconds, by which any event has played out and dried.
+pub const long_past = 1000.0
+
 // `time` is the seconds by which things drift, and `age` is the seconds since the latest event.
 pub data Instant { scene: Scene, time: F64, age: F64, aim: Share?, gaze: Gaze }
 
 // The seconds since this leap was agreed, counting leaps from 0. All but the latest are long past.
 pub fn Instant.age_of_leap(self, leap: Int) -> F64 {
-  if @scene.event is :leapt(_) and leap == @scene.journey.taken.size - 1 { @age } else { 1000.0 }
+  if @scene.event is :leapt(_) and leap == @scene.journey.taken.size - 1 { @age } else { long_past }
 }
 
 pub fn Instant.since_landing(self) -> F64 {

@@ -1,0 +1,28 @@
+// The crossings that are under way. Each has a key of its own in the browser, so that neither a
+// damaged one nor another tab's save can take any other with it.
+import json { Json }
+import ./replay
+import ./rules/market { Number }
+import ./scene { Move, Scene }
+
+const key_prefix = "five-fingers-under-way/"
+
+data Kept { moves: List<Move> }
+Kept is Json { is_saved = true }
+
+fn key(number: Number) -> Text { "{key_prefix}{number}" }
+
+// The crossing as it was left, or a fresh one if it isn't under way.
+pub fn scene_at(number: Number) -> Scene {
+  claim result.number == number and (result.is_fresh() or result.is_under_way())
+
+  replay.resume(Scene(number), read(number)?.moves else [])
+}
+
+// Keeps this in place of whatever was kept of its crossing, or keeps nothing if it has been made.
+pub fn put(played: Scene) {
+  text = if played.is_under_way() { some(json.encode(Kept { moves: played.moves })) } else { none }
+  _ = Storage.set(:local, key(played.number), text)
+}
+
+fn read(number: Number) -> Kept? { json.try_decode<Kept>(try Storage.get(:local, key(number))) }
