@@ -33,7 +33,7 @@ claim never uses play.open except [chooser.Chooser, Onward]
 claim never uses Crossing.around except [Scene.new]
 
 // Nothing else writes to the browser's storage, so nothing can go around the ledger.
-claim never uses Storage.set except [game.record_if_arrived, kept.put, sound.toggle]
+claim never uses Storage.set except [game.save_offer, kept.put, sound.toggle]
 
 type Panel = chooser | instructions
 

@@ -8,11 +8,24 @@ import ./kept
 import ./rules/crossing { Share }
 import ./rules/ledger { Ledger }
 import ./rules/market { Number }
+import ./scene { Scene }
 
 live saved = storage.slot("five-fingers", Ledger(), from_text: ledger.from_text)
 pub live records = @saved.value
 
-pub var current = kept.scene_at(@records.first_uncrossed())
+// The crossing where an offer was last answered, in any tab.
+live last_offer = storage.slot<Number?>("five-fingers-last-offer", none, shows_notice: false)
+
+pub var current = opening_scene()
+
+fn opening_scene() -> Scene {
+  if @last_offer.value is some(number) {
+    latest = kept.scene_at(number)
+    if latest.is_under_way() { return latest }
+  }
+
+  kept.scene_at(@records.first_uncrossed())
+}
 
 // Returns false if the try is over, so that there was no answer.
 pub fn offer(share: Share) -> Bool {
@@ -37,11 +50,14 @@ pub fn open(number: Number) {
   @current = kept.scene_at(number)
 }
 
-// This is only called after a move, so that a tab which is just looking can't undo another's play.
-pub fn save() {
+// Only a move is saved, so that a tab which is just looking can't undo another's play.
+pub fn save_retry() { kept.put(@current) }
+
+pub fn save_offer() {
   // At the gate this drops the moves, which makes room for the result if storage is full.
   kept.put(@current)
   record_if_arrived()
+  @last_offer.set(@current.number)
 }
 
 fn record_if_arrived() {

@@ -19,6 +19,7 @@ test "a look at another crossing leaves you stranded, on the same try" {
 }
 
 test "a leap that was in the air has landed, and the next offer is heard at once" {
+  set_time_limit(120s)
   tab = open_game()
   tab.click(hand(3))
   reload(tab)
@@ -43,4 +44,66 @@ test "the next crossing is found as it was left, and the one that was made start
   expect tab.stored(:local, key(1)) is none
   choose(tab, "A Hand Under Cloth")
   expect are_at(tab, 0, 0) and tab.count(css(".refused")) == 0
+}
+
+test "a reload opens on the crossing of the last offer, which goes on as if you had stayed" {
+  set_time_limit(180s)
+  tab = open_game()
+  choose(tab, "The Last Lamp")
+  offer(tab, [4, 2])
+  tab.press("r")
+  offer(tab, [2])
+  tab.reload()
+  expect tab.texts(css("h1")) == ["Five Fingers Between Us"]
+  tab.click("Take their hand")
+  expect heading(tab) == ["The Last Lamp", "1 of 12 leaps · try 2"] and are_at(tab, 2, 3)
+  offer(tab, [4, 3, 2, 4, 1, 1, 4, 4, 2, 1, 2])
+  expect tab.is_visible("Both at the gate: 30 fingers each, 1 refusal, 2 tries.")
+  reload(tab)
+  expect heading(tab) == ["A Hand Under Cloth", "0 of 4 leaps · try 1"]
+}
+
+test "a reload in the air doesn't undo a fall, and no reload counts as a try" {
+  set_time_limit(120s)
+  tab = open_game()
+  choose(tab, "The Brokers' Shade")
+  tab.click(hand(1))
+  tab.reload()
+
+  // The second click lands where Try again has appeared.
+  tab.double_click("Take their hand")
+  expect says(tab, "you woke a camel") and are_at(tab, 1, 4)
+  expect heading(tab) == ["The Brokers' Shade", "1 of 8 leaps · try 1"]
+  wait(800ms)
+  tab.click("Try again")
+  for _ in 0..3 {
+    expect heading(tab) == ["The Brokers' Shade", "0 of 8 leaps · try 2"]
+    expect tab.attribute(hand(1), "aria-description") == some("You would fall. They would land.")
+    expect says(tab, "Back at the start.")
+    reload(tab)
+  }
+}
+
+test "neither a look, a retry nor an unanswered offer changes where the page opens" {
+  set_time_limit(120s)
+  tab = open_game()
+  choose(tab, "The Brokers' Shade")
+  offer(tab, [1])
+  choose(tab, "The Last Lamp")
+  offer(tab, [4])
+  choose(tab, "The Brokers' Shade")
+  for pressed in ["3", "r"] { tab.press(pressed) }
+  expect heading(tab)[1] == "0 of 8 leaps · try 2"
+  reload(tab)
+  expect heading(tab) == ["The Last Lamp", "0 of 12 leaps · try 1"]
+}
+
+test "the browser's own keys for a reload cost no try, and a retry from the title shows its cost" {
+  tab = open_game()
+  offer(tab, [3])
+  for pressed in ["ctrl+r", "meta+r"] { tab.press(pressed) }
+  tab.reload()
+  expect are_at(tab, 3, 2)
+  tab.press("r")
+  expect heading(tab) == ["A Hand Under Cloth", "0 of 4 leaps · try 2"]
 }

@@ -53,12 +53,17 @@ pub fn toggle_whole_crossing() {
 pub fn offer(share: Share) {
   begin()
   if @is_in_the_air or not game.offer(share) { return }
-  game.save()
+  game.save_offer()
   play_out()
 }
 
 pub fn retry() {
-  if game.retry() { game.save() }
+  if game.retry() {
+    // The title would hide the count of tries.
+    begin()
+    game.save_retry()
+  }
+
   forget_hand()
   play_out()
 }
