@@ -109,7 +109,7 @@ test "a leap into your own gap is a fall, and isn't recorded as a crossing" {
   tab.press("enter")
   expect are_at(tab, 0, 0) and heading(tab)[1] == "0 of 6 leaps · try 2"
   tab.click("Choose a crossing")
-  expect tab.texts(css(".crossings li"))[2] == "Tea Sellers' Row"
+  expect tab.texts(css(".crossings li"))[2] == "Tea Sellers' Row under way"
 }
 
 test "an offer from the title begins the game, and the instructions open and close" {

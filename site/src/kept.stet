@@ -5,18 +5,25 @@ import ./replay
 import ./rules/market { Number }
 import ./scene { Move, Scene }
 
-const key_prefix = "five-fingers-under-way/"
+pub const key_prefix = "five-fingers-under-way/"
 
 data Kept { moves: List<Move> }
 Kept is Json { is_saved = true }
 
 fn key(number: Number) -> Text { "{key_prefix}{number}" }
 
+fn number_in(stored: Str) -> Number? { Number.of(try stored.strip_prefix(key_prefix)?.to_int()) }
+
 // The crossing as it was left, or a fresh one if it isn't under way.
 pub fn scene_at(number: Number) -> Scene {
   claim result.number == number and (result.is_fresh() or result.is_under_way())
 
   replay.resume(Scene(number), read(number)?.moves else [])
+}
+
+pub fn under_way() -> Set<Int> {
+  numbers = Storage.keys(:local).filter_map(number_in)
+  Set.of(numbers.filter(number => scene_at(number).is_under_way()).map(number => Int(number)))
 }
 
 // Keeps this in place of whatever was kept of its crossing, or keeps nothing if it has been made.

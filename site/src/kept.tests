@@ -1,5 +1,7 @@
 import test_tabs { css, wait }
-import ./helpers { are_at, choose, hand, heading, offer, open_game, reload, says }
+import ./helpers {
+  are_at, choose, hand, heading, noted, offer, open_game, open_saved, reload, says,
+}
 
 with test_tabs
 
@@ -10,7 +12,7 @@ test "a look at another crossing leaves you stranded, on the same try" {
   offer(tab, [3, 2, 4])
   left = tab.screen()
   choose(tab, "Tea Sellers' Row")
-  expect are_at(tab, 0, 0)
+  expect are_at(tab, 0, 0) and noted(tab) == ["The Greedy Wall under way"]
   choose(tab, "The Greedy Wall")
   expect tab.screen() == left and says(tab, "No split of five") and are_at(tab, 7, 3)
   expect heading(tab) == ["The Greedy Wall", "2 of 4 leaps · try 1"]
@@ -106,4 +108,30 @@ test "the browser's own keys for a reload cost no try, and a retry from the titl
   expect are_at(tab, 3, 2)
   tab.press("r")
   expect heading(tab) == ["A Hand Under Cloth", "0 of 4 leaps · try 2"]
+}
+
+test "once the last leap is agreed only the result is kept, until another offer is answered" {
+  set_time_limit(120s)
+  tab = open_game()
+  offer(tab, [3, 1, 4])
+  tab.click(hand(2))
+  reload(tab)
+  expect heading(tab)[0] == "The Greedy Wall"
+  choose(tab, "A Hand Under Cloth")
+  tab.press("r")
+  expect noted(tab) == ["A Hand Under Cloth crossed in 1 try"]
+  expect tab.count(css(`.offer[aria-description$="You haven't felt their landing."]`)) == 4
+  offer(tab, [4])
+  expect noted(tab) == ["A Hand Under Cloth crossed in 1 try · under way"]
+}
+
+test "night crossings that were played stay listed, past one whose result counts as none" {
+  set_time_limit(120s)
+  tab = open_saved([
+    ("five-fingers", `{"best_tries":[[9,0],[10,2],[-1,1]]}`),
+    (key(11), `{"moves":[{"agreed":1}]}`),
+  ])
+  expect noted(tab) == ["Night Crossing 2 crossed in 2 tries", "Night Crossing 3 under way"]
+  choose(tab, "Night Crossing 3")
+  expect are_at(tab, 1, 4)
 }

@@ -66,3 +66,10 @@ pub fn reckoning(journey: Journey) -> Text {
   refusals = journey.refusals.with_noun("refusal", "refusals")
   "Both at the gate: {journey.you()} fingers each, {refusals}, {journey.tries.with_noun("try", "tries")}."
 }
+
+// What the list says beside a crossing.
+pub fn progress(best: Int?, is_under_way: Bool) -> Text? {
+  tries = best else return if is_under_way { "under way" } else { none }
+  crossed = "crossed in {tries.with_noun("try", "tries")}"
+  if is_under_way { "{crossed} · under way" } else { crossed }
+}
