@@ -135,3 +135,42 @@ test "night crossings that were played stay listed, past one whose result counts
   choose(tab, "Night Crossing 3")
   expect are_at(tab, 1, 4)
 }
+
+test "if the browser won't save, crossings and results last for the visit" {
+  set_time_limit(180s)
+  tab = open_game()
+  offer(tab, [3])
+  tab.set_storage_full(true)
+  offer(tab, [1])
+  choose(tab, "The Greedy Wall")
+  offer(tab, [2])
+  choose(tab, "A Hand Under Cloth")
+  expect are_at(tab, 4, 6)
+  offer(tab, [4, 2])
+  expect noted(tab) == ["A Hand Under Cloth crossed in 1 try", "The Greedy Wall under way"]
+
+  // Once there's room, the next move saves all of its crossing, and the next result all results.
+  tab.set_storage_full(false)
+  choose(tab, "The Greedy Wall")
+  tab.press("1")
+  expect tab.stored(:local, key(2)) == some(`{"moves":[{"agreed":2},{"agreed":1}]}`)
+  for pressed in ["3", "4"] {
+    wait(800ms)
+    tab.press(pressed)
+  }
+
+  reload(tab)
+  expect noted(tab) == ["A Hand Under Cloth crossed in 1 try", "The Greedy Wall crossed in 1 try"]
+}
+
+test "a move that couldn't be saved gives way to another tab's later one" {
+  set_time_limit(120s)
+  tab = open_game()
+  tab.set_storage_full(true)
+  offer(tab, [4])
+  choose(tab, "The Greedy Wall")
+  tab.set_storage_full(false)
+  offer(open_game(), [3])
+  choose(tab, "A Hand Under Cloth")
+  expect are_at(tab, 3, 2)
+}
