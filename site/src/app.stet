@@ -23,6 +23,9 @@ claim never uses play.offer except [keys.press, stage.click_path, hands.Offer]
 // Offers are only made again from what was kept, so the page can't try their path that way.
 claim never uses replay.resume except [kept.scene_at]
 
+// Leaving and coming back save nothing.
+claim never uses kept.put except [play.offer, play.retry]
+
 // A try is only given up, or a cloth left behind, by the controls that are there for it.
 claim never uses game.retry except [play.retry]
 claim never uses play.retry except [keys.press, Controls, Heading]

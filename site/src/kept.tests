@@ -174,3 +174,71 @@ test "a move that couldn't be saved gives way to another tab's later one" {
   choose(tab, "A Hand Under Cloth")
   expect are_at(tab, 3, 2)
 }
+
+test "two tabs keep each other's play on different crossings" {
+  set_time_limit(120s)
+  (first, second) = (open_game(), open_game())
+  choose(first, "The Last Lamp")
+  choose(second, "Night Crossing 1")
+  first.click(hand(2))
+  first.click("Choose a crossing")
+  second.click(hand(1))
+  wait(300ms)
+  expect first.texts(css(".crossings li"))[7..]
+    == ["The Last Lamp under way", "Night Crossing 1 under way"]
+  reload(first)
+  expect heading(first)[0] == "Night Crossing 1" and are_at(first, 1, 4)
+  choose(first, "The Last Lamp")
+  expect are_at(first, 2, 3)
+}
+
+test "on the same crossing the tab that moved last wins, and a retry of nothing isn't a move" {
+  set_time_limit(120s)
+  (first, second) = (open_game(), open_game())
+  offer(first, [3])
+  second.press("r")
+  expect noted(second) == ["A Hand Under Cloth under way"]
+  offer(second, [4])
+  choose(first, "The Greedy Wall")
+  reload(first)
+  expect are_at(first, 0, 0) and first.name_of(css(".refused")) == hand(4)
+}
+
+test "a kept crossing that has your partner on a gap starts afresh, and takes nothing with it" {
+  set_time_limit(120s)
+  tab = open_game()
+  offer(tab, [3, 1, 4, 2])
+  for name in ["The Greedy Wall", "The Last Lamp"] {
+    choose(tab, name)
+    offer(tab, [2])
+  }
+
+  expect tab.stored(:local, "five-fingers-under-way/8") == some(`{"moves":[{"agreed":2}]}`)
+  tab.store(:local, "five-fingers-under-way/8", `{"moves":[{"agreed":4}]}`)
+  reload(tab)
+  expect heading(tab) == ["The Greedy Wall", "1 of 4 leaps · try 1"]
+  expect noted(tab) == ["A Hand Under Cloth crossed in 1 try", "The Greedy Wall under way"]
+  choose(tab, "The Last Lamp")
+  expect heading(tab)[1] == "0 of 12 leaps · try 1" and tab.count(css(".refused")) == 0
+}
+
+test "the page opens on a save that's damaged in every way, and keeps the parts that are sound" {
+  set_time_limit(120s)
+  tab = open_saved([
+    ("five-fingers", `{"best_tries":[[3,4]]}`),
+    ("five-fingers-last-offer", each("0", "lamp", "9223372036854775807")),
+    (key(1), `{"moves":[{"agreed":3},{"agreed":1},{"agreed":4},{"agreed":2}]}`),
+    (key(2), `{"moves":[{"agreed":2}]}`),
+    (key(3), `{"moves":[{"agreed":3`),
+    (key(4), `{"moves":[{"agreed":5}]}`),
+    (key(5), `{"moves":[]}`),
+    (key(6), "null"),
+    (key(7), "[".repeat(100_000)),
+    (key(8), ""),
+    ("{key_prefix}0", `{"moves":[{"agreed":2}]}`),
+    ("{key_prefix}08", `{"moves":[{"agreed":2}]}`),
+    ("{key_prefix}lamp", `{"moves":[{"agreed":2}]}`),
+  ])
+  expect heading(tab) == ["A Hand Under Cloth", "0 of 4 leaps · try 1"]
+  expect noted(tab) == ["The Greedy Wall under way", "Tea Sellers' Row crossed in 4 tries"]
+}
