@@ -36,7 +36,7 @@ pub view Chooser(on.close) {
             aria-current={number == game.current.number}
             autofocus={number == game.current.number}
             on.click={
-              if number != game.current.number { play.open(number) }
+              if number != game.current.number or game.is_overtaken() { play.open(number) }
               on.close()
             }
           >

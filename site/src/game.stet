@@ -1,8 +1,7 @@
 // The scene that's being played, and the best results. No other file can change them.
 //
-// An offer and a retry call no action or port, since the prover would then have to
-// assume that the scene had been changed again. play.stet adds the saving, the timing and the
-// sound.
+// An offer and a retry call no action or port, since the prover would then have to assume that the
+// scene had been changed again. play.stet adds the saving, the timing and the sound.
 import storage
 import ./kept
 import ./rules/crossing { Share }
@@ -48,6 +47,12 @@ pub fn open(number: Number) {
   claim @current.number == number and (@current.is_fresh() or @current.is_under_way())
 
   @current = kept.scene_at(number)
+}
+
+// Whether another tab has moved since on this crossing, and left it under way.
+pub fn is_overtaken() -> Bool {
+  latest = kept.scene_at(@current.number)
+  latest.is_under_way() and latest.moves != @current.moves
 }
 
 // Only a move is saved, so that a tab which is just looking can't undo another's play.

@@ -204,6 +204,16 @@ test "on the same crossing the tab that moved last wins, and a retry of nothing 
   expect are_at(first, 0, 0) and first.name_of(css(".refused")) == hand(4)
 }
 
+test "choosing the crossing that's open takes up another tab's later play on it" {
+  set_time_limit(120s)
+  (first, second) = (open_game(), open_game())
+  offer(first, [3])
+  choose(second, "A Hand Under Cloth")
+  offer(second, [1])
+  choose(first, "A Hand Under Cloth")
+  expect are_at(first, 4, 6) and are_at(second, 4, 6)
+}
+
 test "a kept crossing that has your partner on a gap starts afresh, and takes nothing with it" {
   set_time_limit(120s)
   tab = open_game()
