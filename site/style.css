@@ -127,7 +127,7 @@ dialog h2 { font-size: 26px; font-weight: 400; }
 
 .crossings { padding: 0; list-style: none; }
 .crossings li { margin: 0; }
-.crossings button { display: flex; align-items: baseline; justify-content: space-between; width: 100%; padding: 8px 12px; border-radius: 8px; font-size: 19px; }
+.crossings button { display: flex; flex-wrap: wrap; row-gap: 0; align-items: baseline; justify-content: space-between; width: 100%; padding: 8px 12px; border-radius: 8px; font-size: 19px; }
 .crossings button:hover, .crossings [aria-current="true"] { background: rgb(240 168 48 / 0.16); }
 .crossings small { color: var(--ochre); font-size: 15px; font-style: italic; }
 
