@@ -28,11 +28,11 @@ The brief left these open:
 ## What's kept
 
 - A crossing is under way from its first answered offer until its last leap is agreed. After that, only its result is kept. Any number can be under way, and the list says which.
-- Coming back finds it just as you left it, even fallen or stranded, and counts nothing. A leap that was in the air has landed, and nothing is played out or sounded again.
-- The page opens on the crossing where you last made an offer, if that's still under way, and otherwise on the first uncrossed one.
-- Two tabs keep each other's results, and each other's play on different crossings. On the same crossing, the tab that moved last wins.
-- A kept crossing that can't be read, or that would break a rule of the game, starts afresh. A result under 1 counts as none. Neither takes anything else with it.
-- If the browser won't save, the game still plays.
+- Coming back finds it just as you left it, even fallen or stranded, and counts nothing. A leap that was in the air has landed, and nothing is played out or sounded again. The last answer's words stay, and so do the prints of its pulses.
+- The page opens on the crossing where you last made an offer, if that's still under way, and otherwise on the first uncrossed one. An offer that gets no answer doesn't count. A retry from the title begins the game, so that you see what it cost.
+- Two tabs keep each other's results, and each other's play on different crossings. On the same crossing, the tab that moved last wins. The other goes on showing its own play, until you reload it or choose that crossing again. Otherwise, choosing the crossing that's open changes nothing, even at the gate.
+- A kept crossing that can't be read, or that would break a rule of the game, starts afresh. A result under 1 counts as none. Neither takes anything else with it, so the list has every crossing that has a result or is under way.
+- If the browser won't save, the game still plays, and keeps your crossings until the page is closed or reloaded.
 
 These must always hold:
 
@@ -42,9 +42,9 @@ These must always hold:
 
 ## What's proved
 
-These are claims in rules/, scene.stet, game.stet and app.stet, and hold for every crossing and every series of offers.
+These are claims in rules/, scene.stet, replay.stet, kept.stet, game.stet and app.stet, and hold for every crossing and every series of offers.
 
-- **You jump only when both agree.** A clasp moves you by your share and them by the rest of five. A refusal moves nobody. Nothing else on the page moves anyone forward, and only the keys, the path and the four hands can make an offer.
+- **You jump only when both agree.** A clasp moves you by your share and them by the rest of five. A refusal moves nobody. Nothing else on the page moves anyone forward, and only the keys, the path and the four hands can make a new offer.
 - **Your partner is honest.** They refuse exactly when they would fall, and they never fall. Every refusal comes with a counteroffer, chosen as described above, and the scene has a pulse for each finger that they ask for.
 - **Every crossing can bring you both to the gate.** Whatever has happened so far, a retry and then the right offers do that.
 - **What you learn is true.** A step that's known as footing or as a gap is one. A clasp makes its landing known, a refusal its gap, and a counteroffer its footing.
@@ -52,12 +52,15 @@ These are claims in rules/, scene.stet, game.stet and app.stet, and hold for eve
 - **A retry** puts you both at the start, on the same crossing, with all that you've felt. But once the last leap is agreed, even while it's in the air, a retry starts afresh, with a clean cloth and new counts. Only the keys and the buttons above and below the picture can retry, and only the list and "Next crossing" can open a crossing.
 - **The counts are exact.** A crossing begins at try 1, with no refusals. Each refusal is counted once, and a retry adds a try if you had left the start. Nothing else changes them, short of starting afresh.
 - **You're stranded** exactly when you haven't fallen or arrived, and each of the four leaps is known to drop one of you. That's never while some leap could still land you both. If none can, it's by the time that you've offered each one that you could land.
-- **A best result is one that you played.** It's recorded only when you've both arrived, under that crossing's number, with that journey's tries. Playing again never loses one or makes one worse.
+- **Coming back changes nothing.** After any offers and retries that leave a crossing under way, its recorded moves give back the very same scene: the places, the leaps, the cloth, the counts and the last answer. Getting those moves to and from the browser is only tested.
+- **No save can break a rule.** Whatever moves are read, you get a fresh crossing, or one that those very offers and retries, answered that way, leave under way. So your partner is on footing, and every mark is true.
+- **A best result is one that you played.** It's recorded only when you've both arrived, under that crossing's number, with that journey's tries. Playing again never loses one or makes one worse. No result is under 1.
 
 ### Where the proofs stop
 
-- They cover the scene that the page holds, and each of game.stet's three ways to change it. A fourth would need its own claim. That part rests on Stet's experimental model of a page.
-- They don't say that a key or a click passes on the right share, that an arrival does get recorded, that saving it keeps the browser's other results, or what's drawn and written from the scene. Those are only tested.
+- They cover the scene that the page holds, and each of game.stet's three ways to change it. A fourth would need its own claim. Of opening a crossing, they say only that it's the right one, and fresh or under way. That part rests on Stet's experimental model of a page.
+- They don't say that a key or a click passes on the right share, that a move or an arrival does get saved, that saving it keeps the browser's other results, or what's drawn and written from the scene. Those are only tested.
+- They can't tell a possible result or series of moves that was written by hand from one that you played.
 - They keep the page from reading the partner's path, but a new function in rules/ could still give it out.
 - They're about calls that return. That laying a crossing and playing it never panic is only tested, with generated numbers and moves.
 - That a night crossing's route gives each of you half of the fingers is checked at run time, as it's laid.
@@ -69,15 +72,16 @@ These are claims in rules/, scene.stet, game.stet and app.stet, and hold for eve
 - Walls and roofs are at just the steps that hold you, and the camera aims to show both travelers.
 - In the second to eighth crossings, always taking the most strands you. The first 32 night crossings can be made, and are seldom crossed by luck.
 - A crossing keeps its number, which its best result is saved by. Both paths are written out for the eight named crossings, and for night crossings 1 to 12, 100 and 1,000.
-- A result is saved as the last leap is agreed, and outlasts a retry, a reload and another tab's save.
+- A result is saved as the last leap is agreed, and outlasts a retry, a reload and another tab's save. A bad entry among the saved results takes no other with it.
+- The rest of "What's kept": saving each move, where the page opens, the list, two tabs, damaged saves and a browser that's full. A browser has no lock on its storage, so two arrivals within a few milliseconds could still lose one result.
 - The words, the counts as they're shown, the keys, the pointer and the dotted leap. A double press on a dialog's button makes no offer on the path behind it.
 - Each answer changes the status that a screen reader is given. Nobody has tried it with one.
 - The words and buttons fit windows from 320 by 320 up. The heading ends above the shawl.
 
-The rest of the painting was checked by eye. The order of the sounds is tested, but nobody has listened to them or felt the vibration.
+The rest of the painting was checked by eye. The order of the sounds is tested, but nobody has listened to them or felt the vibration. That coming back is silent, and that the game plays with storage forbidden, were each checked once by hand.
 
 ## The code
 
-In site/src/, rules/ has the game with no page in it. scene.stet adds the latest event, game.stet holds the scene and the best results, play.stet adds the timing and the sound, and stage.stet runs the canvas, which paint/ draws on. The views begin in app.stet.
+In site/src/, rules/ has the game with no page in it. scene.stet adds the latest event and the moves so far, kept.stet saves those moves, and replay.stet makes a scene from them again. game.stet holds the scene and the best results, play.stet adds the timing and the sound, and stage.stet runs the canvas, which paint/ draws on. The views begin in app.stet.
 
 The page uses Stet's look, icons, dialog, tooltips, shortcuts and extra/gestures. It leaves out extra/zoomable, since the game's own camera has to follow the travelers and repaint the canvas.
