@@ -10,9 +10,9 @@ It's a web page that draws on a 2D canvas, written in Stet. Stet's pages are exp
 
 ## Playing
 
-Choose one of the four hands, click a numbered step, or press 1 to 4. The arrow keys aim, and Enter then offers. The dotted leap is the one under the pointer, or else the one that Enter would offer. R goes back to the start. V shows the whole crossing, and a drag looks along it.
+Choose one of the four hands, click a numbered step, or press 1 to 4. The arrow keys aim, and Enter then offers. The dotted leap is the one under the pointer, or else the one that Enter would offer. R goes back to the start. V shows the whole crossing, in rows with numbered steps if the window is tall enough to gain by that, and a drag looks along it.
 
-On the shawl, the handprint is where your partner stands, an indigo stain is footing that you've felt, and a red cross is a gap. The browser keeps your fewest tries at each crossing, and each crossing that's under way.
+On the shawl, the handprint is where your partner stands, an indigo stain is footing that you've felt, and a red cross is a gap. A refusal's words say that yours is the rest of the five, but never the number. The browser keeps your fewest tries at each crossing, and each crossing that's under way.
 
 The brief left these open:
 
@@ -24,6 +24,25 @@ The brief left these open:
 - Heights are only for the eye, and an offer that's made in the air is ignored.
 - Greed may sometimes get across at night, so every night crossing stays as it's laid.
 - There will be no ninth named crossing ahead of the night ones, and each result stays with the crossing that it was made on.
+
+## The Lantern Walk
+
+A walk is a chain of crossings, newly drawn for each walk: 4 leaps, then 6, 8, 10, and 12 from there on. Each has exactly one way across, and at a third or more of that way's leaps, some wrong offer would also land you both. It heads the list, and The Last Lamp's gate offers it too. The named and night crossings have no lantern.
+
+- You set out with 15 drops of oil. Each refusal burns 1, even a repeated one. Each retry that counts as a try burns 2, or the last drop. Nothing else burns any.
+- When a last leap is agreed with the lantern lit, that gate counts, and adds 3 drops, up to 15. A retry at a gate does nothing. "Next crossing" goes on with the same oil, a clean cloth and new counts.
+- At 0 the lantern is out for good, and "New walk" is offered. You may finish that crossing in the dark. Its gate counts nothing, adds nothing, and ends the walk.
+- Your best is the most gates counted in one walk, and is saved as each counts. A best under 1 is none.
+- A walk is under way from its first answered offer until it ends or "New walk" replaces it. It's kept as a crossing is, and one that can't be read, or that play couldn't reach, starts afresh.
+- All tabs share one walk. A tab that's behind catches up instead of making its move.
+
+The ticket left these open:
+
+- "Next crossing" and "New walk" are moves too, so a tab that's behind can't skip a crossing or replace a newer walk. It shows its own play until you move or choose the walk again.
+- A walk is saved as soon as it's drawn, so every tab and every visit has the same first crossing. Choosing a walk that has ended draws a new one, unless you're looking at its last gate.
+- If the browser refuses to save a move, the walk's older save is dropped, since a reload would otherwise give drops back. The walk then lasts for that tab's visit.
+- If a walk's save is damaged or cleared while it's open, the next move finds it started afresh.
+- A gate's drops are yours once the leap is agreed, and are shown as you land.
 
 ## What's kept
 
@@ -38,7 +57,9 @@ These must always hold:
 
 - Leaving a crossing that's under way and coming back changes nothing: every later offer and retry goes exactly as if you had stayed.
 - Whatever the browser has saved, the page opens, your partner never stands on a gap, and every mark on the cloth is true.
-- No best result that you played is ever lost or made worse.
+- No best result that you played is ever lost or made worse, and your best walk is one that you played.
+- The oil is exact. It stays from 0 to 15 and changes only as above. A gate counts once at most, and no retry, reload or other tab gives a drop back.
+- Every crossing of every walk can bring you both to the gate, lit or dark, with the same honest partner and true cloth.
 
 ## What's proved
 
