@@ -21,8 +21,9 @@ test "a refusal moves nobody, and its pulses are counted out only for a screen r
   tab.click(hand(4))
   wait(2s)
   expect are_at(tab, 0, 0)
-  expect tab.texts(css(".told"))
-    == ["They would fall, so they squeeze back. Each pulse is a finger that they ask for."]
+  expect tab.texts(css(".told")) == [
+    "They would fall, so they squeeze back. Each pulse is a finger for them, and yours is the rest of the five.",
+  ]
   expect tab.has_text(css("footer [role=status]"), "You feel 2 pulses.")
   expect tab.name_of(css(".refused")) == hand(4)
   expect [2, 3, 4].map(share => tab.attribute(hand(share), "aria-description") else "") == [

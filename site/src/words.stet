@@ -25,7 +25,7 @@ fn bargaining(scene: Scene) -> Text {
     :started => "How many of the five fingers will you take? They leap with the rest."
     :leapt(taken) => "Agreed. You took {taken}, and they took {rest(taken)}."
     :refused(_) =>
-      "They would fall, so they squeeze back. Each pulse is a finger that they ask for."
+      "They would fall, so they squeeze back. Each pulse is a finger for them, and yours is the rest of the five."
   }
 }
 
