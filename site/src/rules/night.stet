@@ -39,7 +39,7 @@ fn even_route(edit rng: Rng, stretches: Int) -> Route {
   route
 }
 
-fn scatter(edit rng: Rng, gate: Int, density: F64) -> List<Int> {
+pub fn scatter(edit rng: Rng, gate: Int, density: F64) -> List<Int> {
   var steps = List<Int>()
   for step in 1..gate {
     // `float` is promised to give the same numbers in later releases of Stet, and `chance` isn't.
@@ -53,13 +53,17 @@ fn scatter(edit rng: Rng, gate: Int, density: F64) -> List<Int> {
 pub fn luck(crossing: Crossing, you: Int, them: Int) -> F64 {
   if you == crossing.gate and them == crossing.gate { return 1.0 }
 
-  safe = shares.filter(
-    share => crossing.yours.has(you + share) and crossing.theirs.has(them + rest(share))
-  )
+  safe = safe_shares(crossing, you, them)
   var chance = 0.0
   for share in safe {
     chance += luck(crossing, you + share, them + rest(share)) / F64(safe.size)
   }
 
   chance
+}
+
+pub fn safe_shares(crossing: Crossing, you: Int, them: Int) -> List<Share> {
+  shares.filter(
+    share => crossing.yours.has(you + share) and crossing.theirs.has(them + rest(share))
+  )
 }
