@@ -10,7 +10,7 @@ import ./play
 import ./replay
 import ./rules/crossing { Crossing }
 import ./rules/journey { Journey }
-import ./rules/market
+import ./rules/market { Number }
 import ./scene { Scene }
 import ./stage { Stage }
 import ./words
@@ -66,7 +66,7 @@ view Controls() {
     :fallen | :stranded => <button class="primary" autofocus on.click={play.retry()}>
       "Try again"
     </button>
-    :arrived => <Onward/>
+    :arrived => if game.current.place is :numbered(number) { <Onward number={number}/> }
   }
 }
 
@@ -75,7 +75,7 @@ view Heading() {
 
   <header>
     <hgroup>
-      <h1>{market.name(game.current.number)}</h1>
+      <h1>{game.current.place.title()}</h1>
       <p>"{@journey.taken.size} of {@journey.leaps_to_cross()} leaps · try {@journey.tries}"</p>
     </hgroup>
     <nav aria-label="Game">
@@ -117,10 +117,10 @@ view Status() {
   </p>
 }
 
-view Onward() {
+view Onward(number: Number) {
   <div class="onward">
     <p class="reckoning">{words.reckoning(play.settled)}</p>
-    <button class="primary" autofocus on.click={play.open(game.current.number + 1)}>
+    <button class="primary" autofocus on.click={play.open(number + 1)}>
       "Next crossing"
     </button>
   </div>

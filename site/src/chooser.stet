@@ -33,10 +33,10 @@ pub view Chooser(on.close) {
         <li>
           <button
             class="plain"
-            aria-current={number == game.current.number}
-            autofocus={number == game.current.number}
+            aria-current={game.current.place == :numbered(number)}
+            autofocus={game.current.place == :numbered(number)}
             on.click={
-              if number != game.current.number or game.is_overtaken() { play.open(number) }
+              if not game.shows_latest(number) { play.open(number) }
               on.close()
             }
           >

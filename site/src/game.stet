@@ -44,15 +44,16 @@ pub fn retry() -> Bool {
 }
 
 pub fn open(number: Number) {
-  claim @current.number == number and (@current.is_fresh() or @current.is_under_way())
+  claim @current.place == :numbered(number) and (@current.is_fresh() or @current.is_under_way())
 
   @current = kept.scene_at(number)
 }
 
-// Whether another tab has moved since on this crossing, and left it under way.
-pub fn is_overtaken() -> Bool {
-  latest = kept.scene_at(@current.number)
-  latest.is_under_way() and latest.moves != @current.moves
+// Whether this crossing is open, and no other tab has since moved on it and left it under way.
+pub fn shows_latest(number: Number) -> Bool {
+  if @current.place != :numbered(number) { return false }
+  latest = kept.scene_at(number)
+  not latest.is_under_way() or latest.moves == @current.moves
 }
 
 // Only a move is saved, so that a tab which is just looking can't undo another's play.
@@ -62,11 +63,12 @@ pub fn save_offer() {
   // At the gate this drops the moves, which makes room for the result if storage is full.
   kept.put(@current)
   record_if_arrived()
-  @last_offer.set(@current.number)
+  if @current.place is :numbered(number) { @last_offer.set(number) }
 }
 
 fn record_if_arrived() {
   played = copy @current
+  :numbered(number) = played.place else return
   if played.journey.standing() != :arrived { return }
-  @saved.change(it => it.record(played.number, played.journey))
+  @saved.change(it => it.record(number, played.journey))
 }

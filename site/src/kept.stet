@@ -22,9 +22,9 @@ fn number_in(stored: Str) -> Number? { Number.of(try stored.strip_prefix(key_pre
 
 // The crossing as it was left, or a fresh one if it isn't under way.
 pub fn scene_at(number: Number) -> Scene {
-  claim result.number == number and (result.is_fresh() or result.is_under_way())
+  claim result.place == :numbered(number) and (result.is_fresh() or result.is_under_way())
 
-  replay.resume(Scene(number), read(number)?.moves else [])
+  replay.resume(Scene(:numbered(number)), read(number)?.moves else [])
 }
 
 pub fn under_way() -> Set<Int> {
@@ -34,8 +34,9 @@ pub fn under_way() -> Set<Int> {
 
 // Keeps this in place of whatever was kept of its crossing, or keeps nothing if it has been made.
 pub fn put(played: Scene) {
+  :numbered(number) = played.place else panic("a walk's crossing is only kept with its walk")
   text = if played.is_under_way() { some(json.encode(Kept { moves: played.moves })) } else { none }
-  write_text(key(played.number), text)
+  write_text(key(number), text)
 }
 
 fn read(number: Number) -> Kept? { json.try_decode<Kept>(try read_text(key(number))) }

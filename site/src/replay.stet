@@ -5,7 +5,7 @@ import ./scene { Move, Scene }
 
 // The scene that these moves left under way, or `fresh` if they couldn't have been made.
 pub fn resume(fresh: Scene, moves: [Move]) -> Scene {
-  claim result.number == fresh.number
+  claim result.place == fresh.place
   claim if after_moves(fresh, moves) is some(played) {
     identical(result, if played.moves == moves and played.is_under_way() { played } else { fresh })
   }
@@ -25,7 +25,7 @@ pub fn resume(fresh: Scene, moves: [Move]) -> Scene {
 
 // After any offers and retries, a crossing that's under way comes back just as it was left.
 pub proof fn comes_back_the_same(fresh: Scene, moves: [Move]) {
-  require identical(fresh, Scene(fresh.number))
+  require identical(fresh, Scene(fresh.place))
   claim if after_moves(fresh, moves) is some(left) and left.is_under_way() {
     if resume(fresh, left.moves) returns found { identical(found, left) }
   }
@@ -34,9 +34,9 @@ pub proof fn comes_back_the_same(fresh: Scene, moves: [Move]) {
 }
 
 proof fn records_its_moves(fresh: Scene, moves: [Move]) {
-  require identical(fresh, Scene(fresh.number))
+  require identical(fresh, Scene(fresh.place))
   claim if after_moves(fresh, moves) is some(left) {
-    left.number == fresh.number and identical(after_moves(fresh, left.moves), some(left))
+    left.place == fresh.place and identical(after_moves(fresh, left.moves), some(left))
   }
 
   if not moves.is_empty() { records_its_moves(fresh, moves[..moves.size - 1]) }
@@ -70,7 +70,7 @@ fn retried(earlier: Scene) -> Scene? {
       and (identical(later, earlier) or later.moves == earlier.moves + [:retried])
   }
 
-  claim if earlier.journey.standing() == :arrived { identical(result, some(Scene(earlier.number))) }
+  claim if earlier.journey.standing() == :arrived { identical(result, some(Scene(earlier.place))) }
 
   var played = earlier
   played.retry()

@@ -2,7 +2,7 @@ import ./rules/crossing { Share }
 import ./rules/market { Number }
 
 test "the places, the cloth, the counts and the last try all come back" {
-  lamp = resume(Scene(8), [:refused(4), :agreed(2), :retried, :agreed(2)])
+  lamp = resume(Scene(:numbered(8)), [:refused(4), :agreed(2), :retried, :agreed(2)])
   trip = lamp.journey
   expect (trip.you(), trip.them(), trip.tries, trip.refusals) == (2, 3, 2, 1)
   expect [1, 2, 3].map(step => trip.feeling(step)) == [:gap, :unknown, :footing]
@@ -10,7 +10,7 @@ test "the places, the cloth, the counts and the last try all come back" {
 }
 
 fn starts_afresh(number: Number, moves: [Move]) -> Bool {
-  resume(Scene(number), moves) == Scene(number)
+  resume(Scene(:numbered(number)), moves) == Scene(:numbered(number))
 }
 
 test "moves that couldn't have been made, or that reach the gate, start afresh" {
@@ -35,11 +35,12 @@ test "after any play, a crossing comes back as it was left, unless it was made" 
   offers: List<Share?>,
 ) {
   set_time_limit(120s)
-  var stayed = Scene(number)
+  var stayed = Scene(:numbered(number))
   for offered in offers {
     if offered is some(share) { _ = stayed.offer(share) } else { stayed.retry() }
   }
 
   has_arrived = stayed.journey.standing() == :arrived
-  expect resume(Scene(number), stayed.moves) == (if has_arrived { Scene(number) } else { stayed })
+  expect resume(Scene(:numbered(number)), stayed.moves)
+    == (if has_arrived { Scene(:numbered(number)) } else { stayed })
 }

@@ -3,7 +3,7 @@
 import json { Json }
 import ./rules/crossing { Share }
 import ./rules/journey { Journey }
-import ./rules/market { Number }
+import ./rules/market { Place }
 
 // These are in seconds.
 pub const clasp_time = 0.18
@@ -32,7 +32,7 @@ pub Move is Json
 
 // The page can only change a scene by the methods below.
 pub type Scene {
-  pub readonly number: Number,
+  pub readonly place: Place,
   pub readonly journey: Journey,
   // The latest event, and the journey as it was before that.
   pub readonly event: Event = :started,
@@ -42,7 +42,7 @@ pub type Scene {
   // All that has changed the scene since it was fresh, from which replay.stet can make it again.
   pub readonly moves: List<Move> = [],
 }
-  claim @journey.is_on(market.crossing_at(@number)) and @before.is_on(market.crossing_at(@number))
+  claim @journey.is_on(@place.crossing()) and @before.is_on(@place.crossing())
   // The event that's played out is what really happened.
   claim match @event {
     :started => identical(@before, @journey) and @journey.you() == 0 and @journey.them() == 0
@@ -61,11 +61,11 @@ pub type Scene {
       or @journey.is_fresh()
   }
 
-pub fn Scene.new(number: Number) -> Scene {
-  claim result.number == number and result.is_fresh()
+pub fn Scene.new(place: Place) -> Scene {
+  claim result.place == place and result.is_fresh()
 
-  journey = Journey(market.crossing_at(number))
-  Scene { number, journey, before: journey }
+  journey = Journey(place.crossing())
+  Scene { place, journey, before: journey }
 }
 
 pub spec fn Scene.is_fresh(self) -> Bool {
@@ -82,7 +82,7 @@ pub fn Scene.offer(edit self, share: Share) -> Bool {
   spec is_agreed = was.standing() == :bargaining and was.holds_them(was.them() + 5 - share)
   claim result == (was.standing() == :bargaining)
   claim if result { identical(@before, was) } else { identical(self, old self) }
-  claim @number == old @number and @last_try == old @last_try
+  claim @place == old @place and @last_try == old @last_try
 
   // Only an agreed offer moves anyone.
   claim if is_agreed {
@@ -120,7 +120,7 @@ pub fn Scene.offer(edit self, share: Share) -> Bool {
 
 pub fn Scene.retry(edit self) {
   spec was = old @journey
-  claim @number == old @number and @event == :started
+  claim @place == old @place and @event == :started
   claim @journey.you() == 0 and @journey.them() == 0
 
   // Once the last leap is agreed, this starts afresh, with a clean cloth and new counts.
@@ -135,7 +135,7 @@ pub fn Scene.retry(edit self) {
   claim @is_under_way() == old @is_under_way()
 
   if @journey.standing() == :arrived {
-    self = Scene(@number)
+    self = Scene(@place)
     return
   }
 

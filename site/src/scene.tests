@@ -2,11 +2,11 @@ type Wish = offer(Share) | retry
 
 // The claims are only about calls that return, so this also looks for a panic.
 test "any number has a crossing, and after any moves it can still be made" (
-  number: Number,
+  number: market.Number,
   moves: List<Wish>,
 ) {
   set_time_limit(120s)
-  var played = Scene(number)
+  var played = Scene(:numbered(number))
   for move in moves {
     match move {
       :offer(share) => _ = played.offer(share)

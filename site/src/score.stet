@@ -33,7 +33,7 @@ fn landing(scene: Scene) -> List<Cue> {
 }
 
 test "a squeeze has a beat for each pulse, and a leap has a note for each finger" {
-  var shown = Scene(1)
+  var shown = Scene(:numbered(1))
   _ = shown.offer(4)
   expect cues(shown).map(cue => cue.sound) == [:pulse, :pulse]
   _ = shown.offer(3)

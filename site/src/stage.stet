@@ -45,9 +45,9 @@ fn fit_to_window(canvas: HTMLCanvasElement) {
 
 // Draws frames until another crossing is opened.
 fn paint_crossing(pen: CanvasRenderingContext2D) {
-  var painter = Painter(@frame, game.current.number, game.current.journey)
+  var painter = Painter(@frame, game.current.place, game.current.journey)
   var last_frame = Clock.monotonic(), leaps_drawn = 0
-  while painter.number == game.current.number {
+  while painter.place == game.current.place {
     now = this_instant()
     if painter.frame != window_frame() or @sharpness != screen_sharpness() {
       fit_to_window(pen.canvas)

@@ -14,7 +14,7 @@ pub fn status(scene: Scene, is_playing_out: Bool) -> Text {
     :fallen =>
       "They landed, and you woke a camel. They can't see your path, so your gaps are yours to mind."
     :stranded => stranded(scene.journey, scene.event)
-    :arrived => market.parting(scene.number)
+    :arrived => market.parting(scene.place)
   }
 }
 
@@ -24,8 +24,7 @@ fn bargaining(scene: Scene) -> Text {
     :started if scene.journey.tries > 1 => "Back at the start. The cloth remembers what you felt."
     :started => "How many of the five fingers will you take? They leap with the rest."
     :leapt(taken) => "Agreed. You took {taken}, and they took {rest(taken)}."
-    :refused(_) =>
-      "They would fall, so they squeeze back. Each pulse is a finger for them, and yours is the rest of the five."
+    :refused(_) => "They would fall, so they squeeze back. Each pulse is a finger for them, and yours is the rest of the five."
   }
 }
 

@@ -1,5 +1,5 @@
 fn status_after(number: market.Number, offers: [Share]) -> Text {
-  var shown = Scene(number)
+  var shown = Scene(:numbered(number))
   for share in offers { expect shown.offer(share) }
   status(shown, false)
 }

@@ -1,7 +1,7 @@
 // Puts the picture together, from the back to the front.
 import browser
 import ../rules/journey { Journey }
-import ../rules/market { Number }
+import ../rules/market { Place }
 import ./blooms { Blooms }
 import ./brush { Pen }
 import ./buildings
@@ -22,7 +22,7 @@ import ./traveler
 // What's kept from frame to frame, for one crossing.
 pub type Painter {
   pub readonly frame: Frame,
-  pub readonly number: Number,
+  pub readonly place: Place,
   layout: Layout,
   sky: Sky,
   land: Sheet,
@@ -32,14 +32,14 @@ pub type Painter {
   pub readonly camera: Camera,
 }
 
-pub fn Painter.new(frame: Frame, number: Number, journey: Journey) -> Painter {
-  layout = Layout(journey, number)
+pub fn Painter.new(frame: Frame, place: Place, journey: Journey) -> Painter {
+  layout = Layout(journey, height_seed(place))
   Painter {
     frame,
-    number,
+    place,
     layout,
-    sky: Sky(frame, dusk_at(number)),
-    land: land.paint(dusk_at(number)),
+    sky: Sky(frame, dusk_at(place)),
+    land: land.paint(dusk_at(place)),
     buildings: buildings.paint(layout),
     herd: Herd(),
     blooms: Blooms(),
@@ -49,12 +49,20 @@ pub fn Painter.new(frame: Frame, number: Number, journey: Journey) -> Painter {
 
 pub fn Painter.resize(edit self, frame: Frame, now: Instant) {
   @frame = frame
-  @sky = Sky(frame, dusk_at(@number))
+  @sky = Sky(frame, dusk_at(@place))
   @camera = @wanted_camera(now)
 }
 
+fn height_seed(place: Place) -> Int {
+  match place {
+    :numbered(number) => number
+    :drawn(seed, leg) => seed ^ leg
+  }
+}
+
 // The sun sets a little further with each of the named crossings.
-fn dusk_at(number: Number) -> Dusk {
+fn dusk_at(place: Place) -> Dusk {
+  :numbered(number) = place else return Dusk { depth: 1.0 }
   Dusk { depth: progress(F64(number), 1.0, F64(market.chapter_count)) }
 }
 

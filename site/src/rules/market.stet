@@ -1,9 +1,13 @@
 // The crossings, in the order that they're played. The first are laid by hand, and after those the
 // night goes on making more.
 import ./crossing { Crossing, Route }
+import ./drawn { Leg }
 import ./night
 
 pub type Number = Int where it >= 1
+
+// Any crossing: a named or night one, or one of a Lantern Walk's.
+pub type Place = numbered(Number) | drawn(seed: Int, leg: Leg)
 
 // A path is written with # for footing and a dot for a gap. `parting` is said at the gate.
 data Chapter { name: Text, yours: Text, theirs: Text, route: Route, parting: Text }
@@ -75,11 +79,25 @@ pub fn crossing_at(number: Number) -> Crossing {
   Crossing.around(chapter.route, footing(chapter.yours), footing(chapter.theirs))
 }
 
+pub fn Place.crossing(self) -> Crossing {
+  match self {
+    :numbered(number) => crossing_at(number)
+    :drawn(seed, leg) => drawn.crossing_from(seed, leg)
+  }
+}
+
+pub const walk_name = "The Lantern Walk"
+
+pub fn Place.title(self) -> Text {
+  if self is :numbered(number) { name(number) } else { walk_name }
+}
+
 pub fn name(number: Number) -> Text {
   chapters.get(number - 1)?.name else "Night Crossing {number - chapters.size}"
 }
 
-pub fn parting(number: Number) -> Text {
+pub fn parting(place: Place) -> Text {
+  :numbered(number) = place else return "An unseen hand tips the gate's lamp toward your lantern."
   chapters.get(number - 1)?.parting else "You would know that hand anywhere by now."
 }
 
