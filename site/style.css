@@ -29,6 +29,8 @@ button.primary {
   font-weight: 700;
 }
 
+button.aside { border: 1px solid var(--ochre); background: rgb(31 22 48 / 0.6); color: var(--ochre); font-weight: 700; white-space: nowrap; }
+
 /* The heading, in the sky. It never wraps, since it has to end above the shawl. */
 
 main > header {
@@ -80,6 +82,8 @@ main > footer p { margin: 0; font-size: clamp(16px, 1.7vw, 21px); line-height: 1
 .told { font-style: italic; }
 .onward { display: grid; justify-items: center; gap: 12px; }
 .onward .reckoning { color: var(--indigo); font-size: 16px; }
+.ways { display: flex; gap: 8px; }
+.ways .aside { font-size: 19px; }
 
 .offers { display: grid; grid-template-columns: repeat(4, 1fr); gap: clamp(6px, 1vw, 14px); width: min(100%, 760px); }
 
@@ -112,6 +116,27 @@ main > footer p { margin: 0; font-size: clamp(16px, 1.7vw, 21px); line-height: 1
 .palm { fill: var(--cotton); }
 .cuff { stroke: var(--madder); stroke-width: 3; stroke-linecap: round; }
 
+/* A walk's gauge shares the footer, which can't grow without covering the path. */
+
+main > footer.walking { grid-template-rows: auto 1fr minmax(94px, auto); gap: 2px; padding-block: 2px 10px; }
+main > footer.walking.low { grid-template: auto 1fr / 1fr minmax(228px, 1fr); gap: 2px 8px; padding: 2px 8px 4px; }
+main > footer.walking.low > p { grid-area: 1 / 1 / 3; }
+
+.gauge { display: flex; align-items: center; gap: 0.6em; min-height: 30px; font-size: clamp(16px, 1.6vw, 20px); line-height: 1; white-space: nowrap; }
+.gauge b { font-weight: 400; }
+.gauge .drops { color: var(--ochre); font-weight: 700; }
+.gauge svg { width: clamp(128px, 42vw, 270px); overflow: visible; }
+.gauge path { fill: var(--ochre); stroke: #ffd88a; stroke-width: 0.7; transform-box: fill-box; transform-origin: 50% 75%; }
+.gauge .burnt { fill: transparent; stroke: rgb(248 234 210 / 0.5); scale: 0.65; }
+.gauge button { min-height: 0; padding: 0.3em 0.7em; font-size: inherit; line-height: 1; }
+.gauge.out .drops { color: inherit; }
+.low .gauge svg { width: clamp(80px, 42vw - 110px, 240px); }
+
+@media (prefers-reduced-motion: no-preference) {
+  .gauge path { transition: fill 0.9s, stroke 0.9s, scale 0.9s cubic-bezier(0.3, 4, 0.5, 1); }
+  .gauge .burnt { transition-timing-function: ease-in, ease-in, cubic-bezier(0.2, -4, 0.6, 1); }
+}
+
 /* The dialogs. */
 
 dialog { border: 1px solid rgb(248 234 210 / 0.22); border-top: 6px solid var(--madder); background: #2a1e3f; color: var(--cotton); }
@@ -140,6 +165,21 @@ dialog h2 { font-size: 26px; font-weight: 400; }
   .offer svg { width: 48px; height: 48px; }
   .terms b { font-size: 17px; }
   .terms span { font-size: 15px; }
+  .gauge.out svg { display: none; }
+  .ways:has(.aside) button { padding-inline: 10px; font-size: 16px; }
+  .low .ways:has(.aside) button { flex: initial; padding-block: 0; line-height: 1; white-space: normal; }
+  main > footer.low p, main > footer.walking p { line-height: 1.12; }
+}
+
+@media (width < 380px), (height < 520px) {
+  main > footer.walking { grid-template-rows: auto 1fr minmax(82px, auto); padding-bottom: 6px; }
+  main > footer.walking p { font-size: clamp(14px, 2.2vw, 18px); }
+  .walking .offer svg { width: 34px; height: 34px; }
+  .walking .onward { gap: 4px; }
+  .walking.low .offer { padding-block: 2px; }
+  .walking.low .offer svg { width: 28px; height: 28px; }
+  .walking.low .primary { min-height: 34px; padding-block: 0; }
+  .low .gauge { min-height: 26px; font-size: clamp(14px, 2.4vw, 16px); }
 }
 
 @media (width < 440px) {

@@ -2,6 +2,7 @@ import icons { Icon }
 import widgets/tooltips { Tooltips }
 import ./chooser { Chooser }
 import ./game
+import ./gauge { Gauge }
 import ./guide { Instructions, Invitation, Title }
 import ./hands { Offers }
 import ./kept
@@ -10,7 +11,7 @@ import ./play
 import ./replay
 import ./rules/crossing { Crossing }
 import ./rules/journey { Journey }
-import ./rules/market { Number }
+import ./rules/market
 import ./scene { Scene }
 import ./stage { Stage }
 import ./words
@@ -31,6 +32,10 @@ claim never uses game.retry except [play.retry]
 claim never uses play.retry except [keys.press, Controls, Heading]
 claim never uses game.open except [play.open]
 claim never uses play.open except [chooser.Chooser, Onward]
+claim never uses play.open_walk except [chooser.Chooser, Onward]
+claim never uses game.go_on except [play.go_on]
+claim never uses play.go_on except [Onward]
+claim never uses play.new_walk except [Gauge, Onward]
 
 // A whole crossing has their path in it, so the page only gets one inside a scene.
 claim never uses Crossing.around except [Scene.new]
@@ -46,8 +51,13 @@ view Page() {
   <main class="dark" on.keydown={keys.press(event)}>
     <Stage/>
     if play.has_begun { <Heading/> } else { <Title/> }
-    <footer class.low={stage.frame.has_low_footer()} style.min-height="{stage.frame.footer()}px">
+    <footer
+      class.low={stage.frame.has_low_footer()}
+      class.walking={game.current_walk is not none}
+      style.min-height="{stage.frame.footer()}px"
+    >
       if play.has_begun {
+        if game.current_walk is some(walked) { <Gauge walked={walked}/> }
         <Status/>
         <Controls/>
       } else {
@@ -66,7 +76,7 @@ view Controls() {
     :fallen | :stranded => <button class="primary" autofocus on.click={play.retry()}>
       "Try again"
     </button>
-    :arrived => if game.current.place is :numbered(number) { <Onward number={number}/> }
+    :arrived => <Onward/>
   }
 }
 
@@ -107,7 +117,14 @@ view Tool(label: Str, icon: icons.Drawing, ...button) {
 
 view Status() {
   <p role="status">
-    <span class="told">{words.status(game.current, play.is_playing_out)}</span>
+    if game.current_walk is some(walked) {
+      <span class="told">{words.walk_status(walked, play.is_playing_out)}</span>
+      <span class="sr-only">
+        " Crossing {walked.leg} of the walk, with {words.drops(play.settled_oil(walked))} of oil."
+      </span>
+    } else {
+      <span class="told">{words.status(game.current, play.is_playing_out)}</span>
+    }
     if game.current.event is :refused(pulses) {
       // A status is only read out when it changes, so the count tells two like refusals apart.
       <span class="sr-only">
@@ -117,11 +134,20 @@ view Status() {
   </p>
 }
 
-view Onward(number: Number) {
+view Onward() {
   <div class="onward">
     <p class="reckoning">{words.reckoning(play.settled)}</p>
-    <button class="primary" autofocus on.click={play.open(number + 1)}>
-      "Next crossing"
-    </button>
+    <div class="ways">
+      if game.current.place is :numbered(number) {
+        <button class="primary" autofocus on.click={play.open(number + 1)}>"Next crossing"</button>
+        if number == market.chapter_count {
+          <button class="aside" on.click={play.open_walk()}>{market.walk_name}</button>
+        }
+      } else if game.current_walk is some(walked) and walked.has_ended() {
+        <button class="primary" autofocus on.click={play.new_walk()}>"New walk"</button>
+      } else {
+        <button class="primary" autofocus on.click={play.go_on()}>"Next crossing"</button>
+      }
+    </div>
   </div>
 }

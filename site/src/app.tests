@@ -3,7 +3,7 @@
 //   yours   # # . # # . # # # . #
 //   theirs  # . # . . . # # . . #
 import test_tabs { BrowserTab, css, open_tab, role, wait }
-import ./helpers { are_at, choose, hand, heading, offer, open_game, says }
+import ./helpers { are_at, choose, expect_to_fit, hand, heading, offer, open_game, says }
 
 with test_tabs
 
@@ -74,7 +74,7 @@ test "a retry during the last leap clears the cloth and the counts, but keeps th
   expect are_at(tab, 0, 0) and heading(tab) == ["A Hand Under Cloth", "0 of 4 leaps · try 1"]
   expect tab.count(css(".refused")) == 0
   tab.click("Choose a crossing")
-  expect tab.texts(css(".crossings li"))[0] == "A Hand Under Cloth crossed in 2 tries"
+  expect tab.texts(css(".crossings li"))[1] == "A Hand Under Cloth crossed in 2 tries"
   tab.click("Close")
 
   offer(tab, [3, 1, 4, 2])
@@ -110,7 +110,7 @@ test "a leap into your own gap is a fall, and isn't recorded as a crossing" {
   tab.press("enter")
   expect are_at(tab, 0, 0) and heading(tab)[1] == "0 of 6 leaps · try 2"
   tab.click("Choose a crossing")
-  expect tab.texts(css(".crossings li"))[2] == "Tea Sellers' Row under way"
+  expect tab.texts(css(".crossings li"))[3] == "Tea Sellers' Row under way"
 }
 
 test "an offer from the title begins the game, and the instructions open and close" {
@@ -165,22 +165,6 @@ test "the way to the next crossing is in view in a window that's both narrow and
   wait(300ms)
   box = tab.bounding_box("Next crossing")
   expect box.y + box.height <= 500.0
-}
-
-// The sizes are on both sides of each point at which the layout changes.
-fn expect_to_fit(tab: BrowserTab) {
-  for width in [320, 439, 440, 719, 720] {
-    for height in [320, 519, 520] {
-      tab.resize(width, height)
-      wait(300ms)
-      boxes = tab.bounding_boxes(css("button, h1, p"))
-      for index, box in boxes {
-        expect box.x >= 0.0 and box.x + box.width <= F64(width)
-        expect box.y >= 0.0 and box.y + box.height <= F64(height)
-        expect not boxes[..index].any(other => other.overlaps(box))
-      }
-    }
-  }
 }
 
 test "on each screen, at each size, all the words and buttons are in view and apart" {

@@ -28,24 +28,36 @@ pub view Chooser(on.close) {
   <Dialog aria-label="Crossings" on.close={on.close()}>
     <h2>"From sunset to nightfall"</h2>
     <ol class="crossings">
+      <Choice
+        name={market.walk_name}
+        note={none}
+        is_open={game.current_walk is not none}
+        on.choose={
+          if game.current_walk is none { play.open_walk() }
+          on.close()
+        }
+      />
       for number in listed(game.records, @under_way) {
-        note = words.progress(game.records.best_tries.get(number), @under_way.has(number))
-        <li>
-          <button
-            class="plain"
-            aria-current={game.current.place == :numbered(number)}
-            autofocus={game.current.place == :numbered(number)}
-            on.click={
-              if not game.shows_latest(number) { play.open(number) }
-              on.close()
-            }
-          >
-            <span>{market.name(number)}</span>
-            if note is some(shown) { <small>{shown}</small> }
-          </button>
-        </li>
+        <Choice
+          name={market.name(number)}
+          note={words.progress(game.records.best_tries.get(number), @under_way.has(number))}
+          is_open={game.current.place == :numbered(number)}
+          on.choose={
+            if not game.shows_latest(number) { play.open(number) }
+            on.close()
+          }
+        />
       }
     </ol>
     <button class="primary" on.click={on.close()}>"Close"</button>
   </Dialog>
+}
+
+view Choice(name: Str, note: Text?, is_open: Bool, on.choose) {
+  <li>
+    <button class="plain" aria-current={is_open} autofocus={is_open} on.click={on.choose()}>
+      <span>{name}</span>
+      if note is some(shown) { <small>{shown}</small> }
+    </button>
+  </li>
 }

@@ -13,7 +13,7 @@ test "a crossing is remembered, even if the page is reloaded during its last lea
   tab.click("Take their hand")
   expect heading(tab)[0] == "The Greedy Wall"
   tab.click("Choose a crossing")
-  expect tab.texts(css(".crossings li"))[..2]
+  expect tab.texts(css(".crossings li"))[1..3]
     == ["A Hand Under Cloth crossed in 2 tries", "The Greedy Wall"]
 }
 
@@ -33,7 +33,7 @@ test "each night crossing opens the next" {
   choose(tab, "Night Crossing 1")
   offer(tab, market.crossing_at(9).route.map(share => Int(share)))
   tab.click("Choose a crossing")
-  expect tab.texts(css(".crossings li"))[8..]
+  expect tab.texts(css(".crossings li"))[9..]
     == ["Night Crossing 1 crossed in 1 try", "Night Crossing 2"]
 }
 
@@ -63,7 +63,7 @@ test "two tabs that are played at once keep each other's results" {
   second.click(hand(4))
   for tab in [first, second] {
     tab.click("Choose a crossing")
-    expect tab.texts(css(".crossings li"))[..3] == [
+    expect tab.texts(css(".crossings li"))[1..4] == [
       "A Hand Under Cloth crossed in 1 try",
       "The Greedy Wall crossed in 1 try",
       "Tea Sellers' Row",

@@ -1,4 +1,4 @@
-// The scene that's being played, and the best results. No other file can change them.
+// The crossing or the walk that's being played, and the best results. No other file can change them.
 //
 // An offer and a retry call no action or port, since the prover would then have to assume that the
 // scene had been changed again. play.stet adds the saving, the timing and the sound.
@@ -8,6 +8,7 @@ import ./rules/crossing { Share }
 import ./rules/ledger { Ledger }
 import ./rules/market { Number }
 import ./scene { Scene }
+import ./walk { Walk }
 
 live saved = storage.slot("five-fingers", Ledger(), from_text: ledger.from_text)
 pub live records = @saved.value
@@ -15,7 +16,18 @@ pub live records = @saved.value
 // The crossing where an offer was last answered, in any tab.
 live last_offer = storage.slot<Number?>("five-fingers-last-offer", none, shows_notice: false)
 
-pub var current = opening_scene()
+type Outing = crossing(Scene) | walk(Walk)
+
+fn Outing.scene(self) -> Scene {
+  match self {
+    :crossing(played) => played
+    :walk(walked) => walked.scene
+  }
+}
+
+var outing = Outing.crossing(opening_scene())
+pub live current = @outing.scene()
+pub live current_walk: Walk? = if @outing is :walk(walked) { walked } else { none }
 
 fn opening_scene() -> Scene {
   if @last_offer.value is some(number) {
@@ -28,25 +40,57 @@ fn opening_scene() -> Scene {
 
 // Returns false if the try is over, so that there was no answer.
 pub fn offer(share: Share) -> Bool {
-  claim result == (old @current.journey.standing() == :bargaining)
-  claim identical(@current, (old @current).after_offer(share))
+  claim result == (old @outing.scene().journey.standing() == :bargaining)
+  claim match old @outing {
+    :crossing(was) => @outing is :crossing(now) and identical(now, was.after_offer(share))
+    :walk(was) => @outing is :walk(now) and identical(now, was.after_offer(share))
+  }
 
-  @current.offer(share)
+  match edit @outing {
+    :crossing(played) => played.offer(share)
+    :walk(walked) => walked.offer(share)
+  }
 }
 
 // Returns false if there's nothing new to keep.
 pub fn retry() -> Bool {
-  claim identical(@current, (old @current).after_retry())
+  claim match old @outing {
+    :crossing(was) => @outing is :crossing(now) and identical(now, was.after_retry())
+    :walk(was) => @outing is :walk(now) and identical(now, was.after_retry())
+  }
 
-  is_move = @current.is_under_way() and @current.event != :started
-  @current.retry()
-  is_move
+  match edit @outing {
+    :crossing(played) => {
+      is_move = played.is_under_way() and played.event != :started
+      played.retry()
+      is_move
+    }
+    :walk(walked) => walked.retry()
+  }
+}
+
+// Returns false unless you're on a walk, at a gate that counted.
+pub fn go_on() -> Bool {
+  claim match old @outing {
+    :crossing(_) => identical(@outing, old @outing)
+    :walk(was) => @outing is :walk(now) and identical(now, was.after_going_on())
+  }
+
+  if edit @outing is :walk(walked) { walked.go_on() } else { false }
 }
 
 pub fn open(number: Number) {
-  claim @current.place == :numbered(number) and (@current.is_fresh() or @current.is_under_way())
+  claim @outing is :crossing(now)
+    and now.place == :numbered(number)
+    and (now.is_fresh() or now.is_under_way())
 
-  @current = kept.scene_at(number)
+  @outing = :crossing(kept.scene_at(number))
+}
+
+pub fn draw_walk() {
+  claim @outing is :walk(now) and now.is_fresh()
+
+  @outing = :walk(Walk(Random.below(1 << 48)))
 }
 
 // Whether this crossing is open, and no other tab has since moved on it and left it under way.
@@ -57,11 +101,13 @@ pub fn shows_latest(number: Number) -> Bool {
 }
 
 // Only a move is saved, so that a tab which is just looking can't undo another's play.
-pub fn save_retry() { kept.put(@current) }
+pub fn save_move() {
+  if @outing is :crossing(played) { kept.put(played) }
+}
 
 pub fn save_offer() {
   // At the gate this drops the moves, which makes room for the result if storage is full.
-  kept.put(@current)
+  save_move()
   record_if_arrived()
   if @current.place is :numbered(number) { @last_offer.set(number) }
 }

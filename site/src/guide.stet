@@ -35,6 +35,10 @@ pub view Instructions(on.close) {
       "The handprint shows where they are. An indigo stain is footing that you've felt, and a red cross is a gap. The marks stay when you try again."
     </p>
     <p>"Both paths are the same length, so whatever you take, you'll have to give back."</p>
+    <p>
+      <b class="yours">"The Lantern Walk"</b>
+      ", at the head of the list, is a chain of new crossings that grow longer, each with one way across. You set out with 15 drops of oil. A refusal burns 1, and going back to the start burns 2. Each gate that you reach with the lantern lit counts, and adds 3, up to 15. At 0 it goes out for good, though you may finish that crossing in the dark. Your best is the most gates in one walk."
+    </p>
     <ul class="keys">
       <li><KeyCaps keys="1"/> " to " <KeyCaps keys="4"/> " make an offer"</li>
       <li>

@@ -1,4 +1,5 @@
 import test_tabs { BrowserTab, css, open_blank_tab, open_tab, wait }
+import ./rules/crossing { Share }
 
 pub fn open_game() -> BrowserTab {
   tab = open_tab("/")
@@ -52,3 +53,29 @@ pub fn noted(tab: BrowserTab) -> List<Text> {
   tab.click("Close")
   rows
 }
+
+pub fn press_each(tab: BrowserTab, shares: [Share]) {
+  for share in shares {
+    tab.press("{share}")
+    wait(800ms)
+  }
+}
+
+pub fn gauge(tab: BrowserTab) -> Text { tab.texts(css(".gauge b")).join(", ") }
+
+// The sizes are on both sides of each point at which the layout changes.
+pub fn expect_to_fit(tab: BrowserTab) {
+  for width in [320, 439, 440, 719, 720] {
+    for height in [320, 519, 520] {
+      tab.resize(width, height)
+      wait(300ms)
+      boxes = tab.bounding_boxes(css("button, h1, p"))
+      for index, box in boxes {
+        expect box.x >= 0.0 and box.x + box.width <= F64(width)
+        expect box.y >= 0.0 and box.y + box.height <= F64(height)
+        expect not boxes[..index].any(other => other.overlaps(box))
+      }
+    }
+  }
+}
+

@@ -184,7 +184,7 @@ test "two tabs keep each other's play on different crossings" {
   first.click("Choose a crossing")
   second.click(hand(1))
   wait(300ms)
-  expect first.texts(css(".crossings li"))[7..]
+  expect first.texts(css(".crossings li"))[8..]
     == ["The Last Lamp under way", "Night Crossing 1 under way"]
   reload(first)
   expect heading(first)[0] == "Night Crossing 1" and are_at(first, 1, 4)

@@ -8,6 +8,7 @@ import ./rules/market { Number }
 import ./scene
 import ./score
 import ./sound
+import ./walk { Drops, Walk }
 
 pub var has_begun = false
 
@@ -25,6 +26,9 @@ pub live is_in_the_air = @is_playing_out and game.current.event is :leapt(_)
 
 // The words and buttons go by this, so that they don't tell an event's end before the picture does.
 pub live settled = if @is_playing_out { game.current.before } else { game.current.journey }
+
+// A drop is seen to burn at once, but a gate's drops wait for the landing.
+pub fn settled_oil(walked: Walk) -> Drops { if @is_in_the_air { walked.oil_before } else { walked.oil } }
 
 pub fn seconds_since(start: MonotonicTime) -> F64 { F64((Clock.monotonic() - start).ms()) / 1000.0 }
 
@@ -61,16 +65,39 @@ pub fn retry() {
   if game.retry() {
     // The title would hide the count of tries.
     begin()
-    game.save_retry()
+    game.save_move()
+  } else if game.current_walk is not none {
+    // Nothing has happened, so the last leap or the last burning isn't played again.
+    forget_drag()
+    return
   }
 
   forget_hand()
   play_out()
 }
 
-// This cuts short what was playing out, and doesn't play the opened crossing's last event again.
 pub fn open(number: Number) {
   game.open(number)
+  show_at_rest()
+}
+
+pub fn open_walk() {
+  game.draw_walk()
+  show_at_rest()
+}
+
+pub fn go_on() {
+  if not game.go_on() { return }
+  show_at_rest()
+}
+
+pub fn new_walk() {
+  game.draw_walk()
+  show_at_rest()
+}
+
+// This cuts short what was playing out, and doesn't play the opened crossing's last event again.
+fn show_at_rest() {
   forget_hand()
   forget_drag()
   @event_began = none

@@ -117,3 +117,21 @@ pub fn Walk.go_on(edit self) -> Bool {
   @moves.push(:went_on)
   true
 }
+
+pub spec fn Walk.after_offer(self, share: Share) -> Walk {
+  var walked = self
+  _ = walked.offer(share)
+  walked
+}
+
+pub spec fn Walk.after_retry(self) -> Walk {
+  var walked = self
+  _ = walked.retry()
+  walked
+}
+
+pub spec fn Walk.after_going_on(self) -> Walk {
+  var walked = self
+  _ = walked.go_on()
+  walked
+}

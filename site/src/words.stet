@@ -3,6 +3,7 @@ import ./rules/crossing { Share, rest }
 import ./rules/journey { Feeling, Journey }
 import ./rules/market
 import ./scene { Event, Scene }
+import ./walk { Drops, Walk }
 
 pub fn status(scene: Scene, is_playing_out: Bool) -> Text {
   if is_playing_out {
@@ -17,6 +18,24 @@ pub fn status(scene: Scene, is_playing_out: Bool) -> Text {
     :arrived => market.parting(scene.place)
   }
 }
+
+pub fn walk_status(walked: Walk, is_playing_out: Bool) -> Text {
+  told = status(walked.scene, is_playing_out)
+  counted = "{gates(walked.gates)} counted."
+  has_landed_at_gate = walked.scene.journey.standing() == :arrived and not is_playing_out
+  match (walked.is_lit(), has_landed_at_gate) {
+    (true, false) if walked.moves.is_empty() =>
+      "A refusal burns a drop of oil, and a retry two. How many of the five fingers will you take?"
+    (true, false) => told
+    (true, true) => "{told} {counted}"
+    (false, false) => "The lantern is out, with {counted} {told}"
+    (false, true) => "The lantern is out, with {counted} You find this one by touch, and the walk ends."
+  }
+}
+
+fn gates(count: Int) -> Text { count.with_noun("gate", "gates") }
+
+pub fn drops(oil: Drops) -> Text { oil.with_noun("drop", "drops") }
 
 // A counteroffer is felt and not told, so this never gives its number.
 fn bargaining(scene: Scene) -> Text {
