@@ -16,16 +16,19 @@ import ./scene { Scene }
 import ./stage { Stage }
 import ./words
 import ./sound
+import ./retrace
 
 // Every offer is the player's, made with a key, a tap on the path or one of the four hands.
-claim never uses Journey.offer except [play.offer, replay.resume]
+claim never uses Journey.offer except [play.offer, replay.resume, retrace.resume]
 claim never uses play.offer except [keys.press, stage.click_path, hands.Offer]
 
 // Offers are only made again from what was kept, so the page can't try their path that way.
 claim never uses replay.resume except [kept.scene_at]
+claim never uses retrace.resume except [kept.latest_walk]
 
-// Leaving and coming back save nothing.
+// Leaving and coming back save nothing, except for a walk that's newly drawn.
 claim never uses kept.put except [play.offer, play.retry]
+claim never uses kept.put_walk except [play.offer, play.retry, play.go_on, kept.start_walk]
 
 // A try is only given up, or a cloth left behind, by the controls that are there for it.
 claim never uses game.retry except [play.retry]
@@ -35,13 +38,14 @@ claim never uses play.open except [chooser.Chooser, Onward]
 claim never uses play.open_walk except [chooser.Chooser, Onward]
 claim never uses game.go_on except [play.go_on]
 claim never uses play.go_on except [Onward]
+claim never uses game.new_walk except [play.new_walk]
 claim never uses play.new_walk except [Gauge, Onward]
 
 // A whole crossing has their path in it, so the page only gets one inside a scene.
 claim never uses Crossing.around except [Scene.new]
 
 // Nothing else writes to the browser's storage, so nothing can go around the ledger.
-claim never uses Storage.set except [game.save_offer, kept.put, sound.toggle]
+claim never uses Storage.set except [game.save_offer, kept.put, kept.put_walk, sound.toggle]
 
 type Panel = chooser | instructions
 

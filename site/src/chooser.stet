@@ -21,16 +21,19 @@ fn listed(records: Ledger, under_way: Set<Int>) -> List<Int> {
 
 pub view Chooser(on.close) {
   var under_way = kept.under_way()
+  var is_walk_under_way = kept.is_walk_under_way()
   live other_tabs = storage.watch(kept.key_prefix, on.outside_change: look_again())
+  live other_walkers = storage.watch(kept.walk_key, on.outside_change: look_at_walk())
 
   fn look_again() { @under_way = kept.under_way() }
+  fn look_at_walk() { @is_walk_under_way = kept.is_walk_under_way() }
 
   <Dialog aria-label="Crossings" on.close={on.close()}>
     <h2>"From sunset to nightfall"</h2>
     <ol class="crossings">
       <Choice
         name={market.walk_name}
-        note={none}
+        note={words.progress(none, @is_walk_under_way)}
         is_open={game.current_walk is not none}
         on.choose={
           if game.current_walk is none { play.open_walk() }

@@ -1,4 +1,5 @@
-// The crossing or the walk that's being played, and the best results. No other file can change them.
+// The crossing or the walk that's being played, and the best results. No other file can change
+// them.
 //
 // An offer and a retry call no action or port, since the prover would then have to assume that the
 // scene had been changed again. play.stet adds the saving, the timing and the sound.
@@ -13,7 +14,7 @@ import ./walk { Walk }
 live saved = storage.slot("five-fingers", Ledger(), from_text: ledger.from_text)
 pub live records = @saved.value
 
-// The crossing where an offer was last answered, in any tab.
+// The crossing where an offer was last answered, in any tab. It's none if that was on the walk.
 live last_offer = storage.slot<Number?>("five-fingers-last-offer", none, shows_notice: false)
 
 type Outing = crossing(Scene) | walk(Walk)
@@ -25,17 +26,19 @@ fn Outing.scene(self) -> Scene {
   }
 }
 
-var outing = Outing.crossing(opening_scene())
+var outing = opening()
 pub live current = @outing.scene()
 pub live current_walk: Walk? = if @outing is :walk(walked) { walked } else { none }
 
-fn opening_scene() -> Scene {
+fn opening() -> Outing {
   if @last_offer.value is some(number) {
     latest = kept.scene_at(number)
-    if latest.is_under_way() { return latest }
+    if latest.is_under_way() { return :crossing(latest) }
+  } else if kept.latest_walk() is some(latest) and latest.is_under_way() {
+    return :walk(latest)
   }
 
-  kept.scene_at(@records.first_uncrossed())
+  :crossing(kept.scene_at(@records.first_uncrossed()))
 }
 
 // Returns false if the try is over, so that there was no answer.
@@ -87,10 +90,22 @@ pub fn open(number: Number) {
   @outing = :crossing(kept.scene_at(number))
 }
 
-pub fn draw_walk() {
+pub fn open_walk() {
+  claim @outing is :walk(now) and not now.has_ended()
+
+  @outing = :walk(
+    if kept.latest_walk() is some(latest) and not latest.has_ended() {
+      latest
+    } else {
+      kept.start_walk()
+    }
+  )
+}
+
+pub fn new_walk() {
   claim @outing is :walk(now) and now.is_fresh()
 
-  @outing = :walk(Walk(Random.below(1 << 48)))
+  @outing = :walk(kept.start_walk())
 }
 
 // Whether this crossing is open, and no other tab has since moved on it and left it under way.
@@ -102,14 +117,18 @@ pub fn shows_latest(number: Number) -> Bool {
 
 // Only a move is saved, so that a tab which is just looking can't undo another's play.
 pub fn save_move() {
-  if @outing is :crossing(played) { kept.put(played) }
+  if @outing is :crossing(played) { kept.put(played) } else { save_walk() }
+}
+
+pub fn save_walk() {
+  if @outing is :walk(walked) { kept.put_walk(walked) }
 }
 
 pub fn save_offer() {
   // At the gate this drops the moves, which makes room for the result if storage is full.
   save_move()
   record_if_arrived()
-  if @current.place is :numbered(number) { @last_offer.set(number) }
+  @last_offer.set(if @current.place is :numbered(number) { number } else { none })
 }
 
 fn record_if_arrived() {

@@ -1,5 +1,6 @@
 import test_tabs { BrowserTab, css, open_blank_tab, open_tab, wait }
-import ./rules/crossing { Share }
+import ./rules/crossing { Crossing, Share }
+import ./rules/drawn { Leg }
 
 pub fn open_game() -> BrowserTab {
   tab = open_tab("/")
@@ -79,3 +80,29 @@ pub fn expect_to_fit(tab: BrowserTab) {
   }
 }
 
+// Opens a walk whose first crossing is made by taking 2, 4, 3 and 1:
+//   step    0 1 2 3 4 5 6 7 8 9 10
+//   yours   # . # . # . # # . # #
+//   theirs  # . # # # # # . . . #
+pub fn set_out(saves: [(Text, Text)] = []) -> BrowserTab {
+  tab = open_saved(saves + [("five-fingers-walk", `{"seed":3,"moves":[]}`)])
+  tab.resize(400, 400)
+  choose(tab, "The Lantern Walk")
+  tab
+}
+
+pub fn walk_crossing(tab: BrowserTab, leg: Leg) -> Crossing {
+  saved = tab.stored(:local, "five-fingers-walk") else panic("no walk is kept")
+  seed = saved.cut(',').0.strip_prefix(`{"seed":`)?.to_int() else panic("the walk has no seed")
+  drawn.crossing_from(seed, leg)
+}
+
+pub fn cross(tab: BrowserTab, leg: Leg) { press_each(tab, walk_crossing(tab, leg).route) }
+
+// Repeats an offer that's refused at the start of this crossing of the walk.
+pub fn be_refused(tab: BrowserTab, leg: Leg, times: Int = 1) {
+  laid = walk_crossing(tab, leg)
+  share =
+    crossing.shares.last_where(it => not laid.theirs.has(5 - it)) else panic("nothing is refused")
+  for _ in 0..times { tab.press("{share}") }
+}

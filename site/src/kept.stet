@@ -1,14 +1,20 @@
-// The crossings that are under way. Each has a key of its own in the browser, so that neither a
-// damaged one nor another tab's save can take any other with it.
+// The walk, and the crossings that are under way. Each has a key of its own in the browser, so that
+// neither a damaged one nor another tab's save can take any other with it.
 import json { Json }
 import ./replay
+import ./retrace
 import ./rules/market { Number }
 import ./scene { Move, Scene }
+import ./walk { Walk, WalkMove }
 
 pub const key_prefix = "five-fingers-under-way/"
+pub const walk_key = "five-fingers-walk"
 
 data Kept { moves: List<Move> }
 Kept is Json { is_saved = true }
+
+data KeptWalk { seed: Int, moves: List<WalkMove> }
+KeptWalk is Json { is_saved = true }
 
 // What the browser refused to save. It stands in for the stored text until another tab changes
 // that.
@@ -39,6 +45,31 @@ pub fn put(played: Scene) {
   write_text(key(number), text)
 }
 
+// The walk as it was left, unless there's none that can be read and that play could reach.
+pub fn latest_walk() -> Walk? {
+  found = try read_walk()
+  retrace.resume(Walk(found.seed), found.moves)
+}
+
+pub fn is_walk_under_way() -> Bool { latest_walk()?.is_under_way() else false }
+
+// Draws a walk, and keeps it in place of the last.
+pub fn start_walk() -> Walk {
+  claim result.is_fresh()
+
+  fresh = Walk(Random.below(1 << 48))
+  put_walk(fresh)
+  fresh
+}
+
+// An older save can't be left in place of one that's refused, since it would give drops back.
+pub fn put_walk(walked: Walk) {
+  text = json.encode(KeptWalk { seed: walked.seed, moves: walked.moves })
+  write_text(walk_key, text, drops_older: true)
+}
+
+fn read_walk() -> KeptWalk? { json.try_decode<KeptWalk>(try read_text(walk_key)) }
+
 fn read(number: Number) -> Kept? { json.try_decode<Kept>(try read_text(key(number))) }
 
 fn read_text(name: Str) -> Text? {
@@ -46,10 +77,11 @@ fn read_text(name: Str) -> Text? {
   if @unsaved.get(name) is some(held) and held.in_place_of == stored { held.text } else { stored }
 }
 
-fn write_text(name: Str, text: Text?) {
+fn write_text(name: Str, text: Text?, drops_older: Bool = false) {
   if Storage.set(:local, name, text) {
     _ = @unsaved.swap_remove(name)
   } else {
+    if drops_older { _ = Storage.set(:local, name, none) }
     @unsaved[name] = Unsaved { text, in_place_of: Storage.get(:local, name) }
   }
 }

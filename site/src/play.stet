@@ -28,7 +28,9 @@ pub live is_in_the_air = @is_playing_out and game.current.event is :leapt(_)
 pub live settled = if @is_playing_out { game.current.before } else { game.current.journey }
 
 // A drop is seen to burn at once, but a gate's drops wait for the landing.
-pub fn settled_oil(walked: Walk) -> Drops { if @is_in_the_air { walked.oil_before } else { walked.oil } }
+pub fn settled_oil(walked: Walk) -> Drops {
+  if @is_in_the_air { walked.oil_before } else { walked.oil }
+}
 
 pub fn seconds_since(start: MonotonicTime) -> F64 { F64((Clock.monotonic() - start).ms()) / 1000.0 }
 
@@ -82,17 +84,18 @@ pub fn open(number: Number) {
 }
 
 pub fn open_walk() {
-  game.draw_walk()
+  game.open_walk()
   show_at_rest()
 }
 
 pub fn go_on() {
   if not game.go_on() { return }
+  game.save_walk()
   show_at_rest()
 }
 
 pub fn new_walk() {
-  game.draw_walk()
+  game.new_walk()
   show_at_rest()
 }
 

@@ -29,7 +29,8 @@ pub fn walk_status(walked: Walk, is_playing_out: Bool) -> Text {
     (true, false) => told
     (true, true) => "{told} {counted}"
     (false, false) => "The lantern is out, with {counted} {told}"
-    (false, true) => "The lantern is out, with {counted} You find this one by touch, and the walk ends."
+    (false, true) =>
+      "The lantern is out, with {counted} You find this one by touch, and the walk ends."
   }
 }
 

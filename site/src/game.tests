@@ -1,0 +1,164 @@
+// The Lantern Walk, as it's played on the page.
+import test_tabs { css, wait }
+import ./helpers {
+  are_at, be_refused, choose, cross, gauge, hand, heading, noted, open_game, set_out, press_each,
+  reload, says,
+}
+
+with test_tabs
+
+test "refusals and tries burn oil, a fall doesn't, and a gate gives some back" {
+  set_time_limit(120s)
+  tab = set_out()
+  expect gauge(tab) == "Crossing 1, 15 drops" and noted(tab) == []
+  be_refused(tab, 1, times: 2)
+  expect gauge(tab) == "Crossing 1, 13 drops" and tab.count(css(".gauge .burnt")) == 2
+  expect tab.has_text(css("footer [role=status]"), "Crossing 1 of the walk, with 13 drops")
+  tab.press("r")
+  expect gauge(tab) == "Crossing 1, 13 drops" and heading(tab)[1] == "0 of 4 leaps · try 1"
+  press_each(tab, [1])
+  expect gauge(tab) == "Crossing 1, 13 drops" and says(tab, "you woke a camel")
+  tab.click("Try again")
+  expect gauge(tab) == "Crossing 1, 11 drops" and heading(tab)[1] == "0 of 4 leaps · try 2"
+  expect tab.name_of(css(".refused")) == hand(4)
+  cross(tab, 1)
+  expect gauge(tab) == "Crossing 1, 14 drops"
+  expect noted(tab) == ["The Lantern Walk under way"]
+}
+
+test "a newly drawn walk's crossings grow longer, and cost nothing if no offer is wrong" {
+  set_time_limit(300s)
+  tab = open_game()
+  tab.resize(400, 400)
+  tab.set_frame_rate(1)
+  choose(tab, "The Lantern Walk")
+  for index, gate in [10, 15, 20, 25, 30, 30] {
+    if index > 0 { tab.press("enter") }
+    cross(tab, index + 1)
+    expect are_at(tab, gate, gate) and gauge(tab) == "Crossing {index + 1}, 15 drops"
+  }
+
+  expect noted(tab) == ["The Lantern Walk under way"]
+}
+
+test "a gate counts once, whatever is retried or reloaded, and the next crossing is kept too" {
+  set_time_limit(180s)
+  tab = set_out()
+  be_refused(tab, 1, times: 5)
+  press_each(tab, [2, 4, 3])
+  tab.press("1")
+  expect gauge(tab) == "Crossing 1, 10 drops"
+  for _ in 0..2 {
+    tab.press("r")
+    reload(tab)
+    expect are_at(tab, 10, 10) and gauge(tab) == "Crossing 1, 13 drops"
+    expect says(tab, " 1 gate counted.")
+  }
+
+  // Nor does a retry play the last leap again.
+  tab.press("r")
+  tab.click("Next crossing")
+  expect gauge(tab) == "Crossing 2, 13 drops" and heading(tab)[1] == "0 of 6 leaps · try 1"
+  expect tab.count(css(`.offer[aria-description$="You haven't felt their landing."]`)) == 4
+  (left, laid) = (tab.screen(), helpers.walk_crossing(tab, 2))
+  reload(tab)
+  expect tab.screen() == left
+  press_each(tab, laid.route)
+  expect gauge(tab) == "Crossing 2, 15 drops" and says(tab, " 2 gates counted.")
+}
+
+test "a lantern that's out stays out, and the gate that's reached in the dark ends the walk" {
+  set_time_limit(180s)
+  tab = set_out()
+  cross(tab, 1)
+  tab.click("Next crossing")
+  be_refused(tab, 2, times: 14)
+  expect gauge(tab) == "Crossing 2, 1 drop" and not tab.is_visible("New walk")
+  for pressed in ["4", "r"] { tab.press(pressed) }
+  for _ in 0..2 {
+    expect gauge(tab) == "Crossing 2, 0 drops" and heading(tab)[1] == "0 of 6 leaps · try 2"
+    expect says(tab, "The lantern is out, with 1 gate counted.") and tab.is_visible("New walk")
+    reload(tab)
+  }
+
+  be_refused(tab, 2)
+  expect gauge(tab) == "Crossing 2, 0 drops" and says(tab, "yours is the rest of the five")
+  cross(tab, 2)
+  tab.press("r")
+  expect are_at(tab, 15, 15) and gauge(tab) == "Crossing 2, 0 drops"
+  expect says(tab, "with 1 gate counted.")
+  expect tab.is_focused("New walk") and not tab.is_visible("Next crossing")
+  expect noted(tab) == []
+  reload(tab)
+  expect heading(tab)[0] == "A Hand Under Cloth"
+  choose(tab, "The Lantern Walk")
+  expect gauge(tab) == "Crossing 1, 15 drops"
+}
+
+test "a new walk replaces one whose lantern is out" {
+  set_time_limit(180s)
+  tab = set_out()
+  be_refused(tab, 1, times: 14)
+  for (leg, drops) in [(1, 4), (2, 7)] {
+    cross(tab, leg)
+    expect gauge(tab) == "Crossing {leg}, {drops} drops"
+    tab.click("Next crossing")
+  }
+
+  be_refused(tab, 3, times: 7)
+  expect says(tab, "The lantern is out, with 2 gates counted.")
+  given_up = helpers.walk_crossing(tab, 3)
+  wait(800ms)
+  tab.click("New walk")
+  expect gauge(tab) == "Crossing 1, 15 drops" and helpers.walk_crossing(tab, 3) != given_up
+  expect noted(tab) == []
+  cross(tab, 1)
+  expect noted(tab) == ["The Lantern Walk under way"]
+}
+
+test "other crossings burn no oil, and a damaged walk takes nothing with it" {
+  set_time_limit(180s)
+  tab = set_out([
+    ("five-fingers", `{"best_tries":[[1,1]]}`),
+    ("five-fingers-last-offer", "8"),
+    ("five-fingers-under-way/8", `{"moves":[{"agreed":2}]}`),
+  ])
+  cross(tab, 1)
+  tab.click("Next crossing")
+  be_refused(tab, 2)
+  choose(tab, "The Greedy Wall")
+  press_each(tab, [3, 2])
+  tab.press("r")
+  choose(tab, "The Lantern Walk")
+  expect gauge(tab) == "Crossing 2, 14 drops"
+
+  tab.store(:local, kept.walk_key, each(`{"seed":3,"mov`, `{"seed":3,"moves":["went_on"]}`))
+  reload(tab)
+  expect heading(tab) == ["The Greedy Wall", "0 of 4 leaps · try 2"]
+  choose(tab, "The Lantern Walk")
+  expect gauge(tab) == "Crossing 1, 15 drops"
+  expect noted(tab) == [
+    "A Hand Under Cloth crossed in 1 try",
+    "The Greedy Wall under way",
+    "The Last Lamp under way",
+  ]
+}
+
+test "if the browser won't save, the walk lasts for the visit, and no reload gives a drop back" {
+  set_time_limit(180s)
+  tab = set_out()
+  cross(tab, 1)
+  tab.set_storage_full(true)
+  for pressed in ["enter", "3", "3"] { tab.press(pressed) }
+  choose(tab, "The Greedy Wall")
+  choose(tab, "The Lantern Walk")
+  expect gauge(tab) == "Crossing 2, 13 drops"
+
+  has_room_again = each(true, false)
+  tab.set_storage_full(not has_room_again)
+  tab.press("3")
+  reload(tab)
+  choose(tab, "The Lantern Walk")
+  expect gauge(tab)
+    == (if has_room_again { "Crossing 2, 12 drops" } else { "Crossing 1, 15 drops" })
+}
