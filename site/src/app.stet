@@ -41,6 +41,13 @@ claim never uses play.go_on except [Onward]
 claim never uses game.new_walk except [play.new_walk]
 claim never uses play.new_walk except [Gauge, Onward]
 
+// No move is made without first seeing that this tab isn't behind on the walk.
+claim before game.offer(_) { last game.is_behind() returned false }
+claim before game.retry() { last game.is_behind() returned false }
+claim before game.go_on() { last game.is_behind() returned false }
+claim before game.new_walk() { last game.is_behind() returned false }
+claim before game.catch_up() { last game.is_behind() returned true }
+
 // A whole crossing has their path in it, so the page only gets one inside a scene.
 claim never uses Crossing.around except [Scene.new]
 
@@ -122,7 +129,9 @@ view Tool(label: Str, icon: icons.Drawing, ...button) {
 view Status() {
   <p role="status">
     if game.current_walk is some(walked) {
-      <span class="told">{words.walk_status(walked, play.is_playing_out)}</span>
+      <span class="told">
+        {words.walk_status(walked, play.is_playing_out, play.has_just_caught_up)}
+      </span>
       <span class="sr-only">
         " Crossing {walked.leg} of the walk, with {words.drops(play.settled_oil(walked))} of oil."
       </span>

@@ -36,7 +36,7 @@ pub view Chooser(on.close) {
         note={words.progress(none, @is_walk_under_way)}
         is_open={game.current_walk is not none}
         on.choose={
-          if game.current_walk is none { play.open_walk() }
+          if game.current_walk is none or game.is_behind() { play.open_walk() }
           on.close()
         }
       />

@@ -108,6 +108,12 @@ pub fn new_walk() {
   @outing = :walk(kept.start_walk())
 }
 
+// Whether a walk is open, and isn't the one that's kept.
+pub fn is_behind() -> Bool { @outing is :walk(walked) and not kept.is_latest(walked) }
+
+// This takes up even a walk that has ended, so that you see what became of it.
+pub fn catch_up() { @outing = :walk(kept.latest_walk() else kept.start_walk()) }
+
 // Whether this crossing is open, and no other tab has since moved on it and left it under way.
 pub fn shows_latest(number: Number) -> Bool {
   if @current.place != :numbered(number) { return false }

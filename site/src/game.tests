@@ -162,3 +162,76 @@ test "if the browser won't save, the walk lasts for the visit, and no reload giv
   expect gauge(tab)
     == (if has_room_again { "Crossing 2, 12 drops" } else { "Crossing 1, 15 drops" })
 }
+
+test "a tab that's behind catches up instead of offering or retrying" {
+  set_time_limit(180s)
+  first = set_out()
+  be_refused(first, 1)
+  second = open_game()
+  expect gauge(second) == "Crossing 1, 14 drops"
+  be_refused(first, 1, times: 2)
+  second.press(each("4", "2", "r"))
+  expect gauge(second) == "Crossing 1, 12 drops" and says(second, "it has caught up")
+  be_refused(second, 1)
+  expect gauge(second) == "Crossing 1, 11 drops" and says(second, "they squeeze back")
+  reload(first)
+  expect gauge(first) == "Crossing 1, 11 drops" and are_at(first, 0, 0)
+}
+
+test "two tabs can't count one gate twice, go on twice, or replace each other's new walk" {
+  set_time_limit(180s)
+  first = set_out()
+  be_refused(first, 1, times: 14)
+  press_each(first, [2, 4, 3])
+  second = open_game()
+  second.resize(400, 400)
+  for tab in [first, second] { tab.press("1") }
+  wait(800ms)
+  for tab in [first, second] { expect gauge(tab) == "Crossing 1, 4 drops" }
+
+  first.click("Next crossing")
+  be_refused(first, 2, times: 4)
+  second.click("Next crossing")
+  expect gauge(second) == "Crossing 2, 0 drops"
+
+  wait(800ms)
+  first.click("New walk")
+  press_each(first, helpers.walk_crossing(first, 1).route[..1])
+  second.click("New walk")
+  expect gauge(second) == "Crossing 1, 15 drops" and heading(second)[1] == "1 of 4 leaps · try 1"
+}
+
+test "a tab that's behind can't light a walk that has ended" {
+  set_time_limit(180s)
+  first = set_out()
+  second = open_game()
+  second.resize(400, 400)
+  choose(second, "The Lantern Walk")
+  be_refused(first, 1, times: 15)
+  cross(first, 1)
+  second.press("2")
+  expect gauge(second) == "Crossing 1, 0 drops" and says(second, "the walk ends")
+}
+
+test "a walk that couldn't be saved outlasts another tab's look, and gives way to its offer" {
+  set_time_limit(180s)
+  first = set_out()
+  first.set_storage_full(true)
+  be_refused(first, 1, times: 3)
+  first.set_storage_full(false)
+  second = open_game()
+  for tab in [second, first] { choose(tab, "The Lantern Walk") }
+  expect gauge(first) == "Crossing 1, 12 drops"
+  press_each(second, helpers.walk_crossing(second, 1).route[..1])
+  choose(first, "The Lantern Walk")
+  expect heading(first)[1] == "1 of 4 leaps · try 1"
+}
+
+test "a walk whose save is damaged while it's open starts afresh at the next move" {
+  set_time_limit(120s)
+  tab = set_out()
+  be_refused(tab, 1)
+  tab.store(:local, kept.walk_key, "[".repeat(100_000))
+  tab.press("4")
+  expect gauge(tab) == "Crossing 1, 15 drops" and noted(tab) == []
+}

@@ -53,6 +53,11 @@ pub fn latest_walk() -> Walk? {
 
 pub fn is_walk_under_way() -> Bool { latest_walk()?.is_under_way() else false }
 
+// Whether what's kept is just this walk, so that no other tab has moved on it or replaced it.
+pub fn is_latest(walked: Walk) -> Bool {
+  read_walk() is some(found) and found.seed == walked.seed and found.moves == walked.moves
+}
+
 // Draws a walk, and keeps it in place of the last.
 pub fn start_walk() -> Walk {
   claim result.is_fresh()
@@ -68,7 +73,13 @@ pub fn put_walk(walked: Walk) {
   write_text(walk_key, text, drops_older: true)
 }
 
-fn read_walk() -> KeptWalk? { json.try_decode<KeptWalk>(try read_text(walk_key)) }
+// A walk that couldn't be saved gives way to another tab's play, but not to one that it only drew.
+fn read_walk() -> KeptWalk? {
+  found = try json.try_decode<KeptWalk>(try read_text(walk_key))
+  if not found.moves.is_empty() { return found }
+  held = json.try_decode<KeptWalk>(@unsaved.get(walk_key)?.text else return found)
+  if held is some(played) and not played.moves.is_empty() { played } else { found }
+}
 
 fn read(number: Number) -> Kept? { json.try_decode<Kept>(try read_text(key(number))) }
 

@@ -11,6 +11,7 @@ import ./sound
 import ./walk { Drops, Walk }
 
 pub var has_begun = false
+pub var has_just_caught_up = false
 
 // This is none if the scene's event came before the crossing was opened.
 var event_began: MonotonicTime? = none
@@ -58,12 +59,13 @@ pub fn toggle_whole_crossing() {
 // The path is already showing under the title, so an offer there begins the game too.
 pub fn offer(share: Share) {
   begin()
-  if @is_in_the_air or not game.offer(share) { return }
+  if @is_in_the_air or catches_up() or not game.offer(share) { return }
   game.save_offer()
   play_out()
 }
 
 pub fn retry() {
+  if catches_up() { return }
   if game.retry() {
     // The title would hide the count of tries.
     begin()
@@ -89,20 +91,32 @@ pub fn open_walk() {
 }
 
 pub fn go_on() {
-  if not game.go_on() { return }
+  if catches_up() or not game.go_on() { return }
   game.save_walk()
   show_at_rest()
 }
 
 pub fn new_walk() {
+  if catches_up() { return }
   game.new_walk()
   show_at_rest()
+}
+
+// All tabs share one walk, so one that's behind does this instead of making its move.
+fn catches_up() -> Bool {
+  if not game.is_behind() { return false }
+  game.catch_up()
+  begin()
+  show_at_rest()
+  @has_just_caught_up = true
+  true
 }
 
 // This cuts short what was playing out, and doesn't play the opened crossing's last event again.
 fn show_at_rest() {
   forget_hand()
   forget_drag()
+  @has_just_caught_up = false
   @event_began = none
   play_out.stop()
   sound.perform([])
@@ -112,6 +126,7 @@ action play_out() {
   restart if running
 
   forget_drag()
+  @has_just_caught_up = false
   @event_began = Clock.monotonic()
   sound.perform(score.cues(game.current))
   await sleep(scene.duration(game.current.event.seconds()))

@@ -19,11 +19,13 @@ pub fn status(scene: Scene, is_playing_out: Bool) -> Text {
   }
 }
 
-pub fn walk_status(walked: Walk, is_playing_out: Bool) -> Text {
+pub fn walk_status(walked: Walk, is_playing_out: Bool, has_just_caught_up: Bool) -> Text {
   told = status(walked.scene, is_playing_out)
   counted = "{gates(walked.gates)} counted."
   has_landed_at_gate = walked.scene.journey.standing() == :arrived and not is_playing_out
   match (walked.is_lit(), has_landed_at_gate) {
+    (true, false) if has_just_caught_up and walked.scene.journey.standing() == :bargaining =>
+      "This tab was behind on the walk, so it has caught up instead of making that move."
     (true, false) if walked.moves.is_empty() =>
       "A refusal burns a drop of oil, and a retry two. How many of the five fingers will you take?"
     (true, false) => told
