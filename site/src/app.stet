@@ -52,7 +52,13 @@ claim before game.catch_up() { last game.is_behind() returned true }
 claim never uses Crossing.around except [Scene.new]
 
 // Nothing else writes to the browser's storage, so nothing can go around the ledger.
-claim never uses Storage.set except [game.save_offer, kept.put, kept.put_walk, sound.toggle]
+claim never uses Storage.set except [
+  game.save_offer,
+  game.save_walk,
+  kept.put,
+  kept.put_walk,
+  sound.toggle,
+]
 
 type Panel = chooser | instructions
 

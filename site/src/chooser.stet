@@ -33,7 +33,7 @@ pub view Chooser(on.close) {
     <ol class="crossings">
       <Choice
         name={market.walk_name}
-        note={words.progress(none, @is_walk_under_way)}
+        note={words.walk_progress(game.best_walk.gates, @is_walk_under_way)}
         is_open={game.current_walk is not none}
         on.choose={
           if game.current_walk is none or game.is_behind() { play.open_walk() }

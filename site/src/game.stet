@@ -4,6 +4,7 @@
 // An offer and a retry call no action or port, since the prover would then have to assume that the
 // scene had been changed again. play.stet adds the saving, the timing and the sound.
 import storage
+import ./best { BestWalk }
 import ./kept
 import ./rules/crossing { Share }
 import ./rules/ledger { Ledger }
@@ -13,6 +14,9 @@ import ./walk { Walk }
 
 live saved = storage.slot("five-fingers", Ledger(), from_text: ledger.from_text)
 pub live records = @saved.value
+
+live saved_best = storage.slot("five-fingers-best-walk", BestWalk())
+pub live best_walk = @saved_best.value
 
 // The crossing where an offer was last answered, in any tab. It's none if that was on the walk.
 live last_offer = storage.slot<Number?>("five-fingers-last-offer", none, shows_notice: false)
@@ -127,7 +131,11 @@ pub fn save_move() {
 }
 
 pub fn save_walk() {
-  if @outing is :walk(walked) { kept.put_walk(walked) }
+  walked = copy @current_walk else return
+  kept.put_walk(walked)
+  if walked.gates > @best_walk.gates or @saved_best.has_failed {
+    @saved_best.change(it => it.record(walked))
+  }
 }
 
 pub fn save_offer() {

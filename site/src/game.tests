@@ -23,7 +23,7 @@ test "refusals and tries burn oil, a fall doesn't, and a gate gives some back" {
   expect tab.name_of(css(".refused")) == hand(4)
   cross(tab, 1)
   expect gauge(tab) == "Crossing 1, 14 drops"
-  expect noted(tab) == ["The Lantern Walk under way"]
+  expect noted(tab) == ["The Lantern Walk best 1 gate · under way"]
 }
 
 test "a newly drawn walk's crossings grow longer, and cost nothing if no offer is wrong" {
@@ -38,7 +38,7 @@ test "a newly drawn walk's crossings grow longer, and cost nothing if no offer i
     expect are_at(tab, gate, gate) and gauge(tab) == "Crossing {index + 1}, 15 drops"
   }
 
-  expect noted(tab) == ["The Lantern Walk under way"]
+  expect noted(tab) == ["The Lantern Walk best 6 gates · under way"]
 }
 
 test "a gate counts once, whatever is retried or reloaded, and the next crossing is kept too" {
@@ -88,7 +88,7 @@ test "a lantern that's out stays out, and the gate that's reached in the dark en
   expect are_at(tab, 15, 15) and gauge(tab) == "Crossing 2, 0 drops"
   expect says(tab, "with 1 gate counted.")
   expect tab.is_focused("New walk") and not tab.is_visible("Next crossing")
-  expect noted(tab) == []
+  expect noted(tab) == ["The Lantern Walk best 1 gate"]
   reload(tab)
   expect heading(tab)[0] == "A Hand Under Cloth"
   choose(tab, "The Lantern Walk")
@@ -111,9 +111,9 @@ test "a new walk replaces one whose lantern is out" {
   wait(800ms)
   tab.click("New walk")
   expect gauge(tab) == "Crossing 1, 15 drops" and helpers.walk_crossing(tab, 3) != given_up
-  expect noted(tab) == []
+  expect noted(tab) == ["The Lantern Walk best 2 gates"]
   cross(tab, 1)
-  expect noted(tab) == ["The Lantern Walk under way"]
+  expect noted(tab) == ["The Lantern Walk best 2 gates · under way"]
 }
 
 test "other crossings burn no oil, and a damaged walk takes nothing with it" {
@@ -135,13 +135,14 @@ test "other crossings burn no oil, and a damaged walk takes nothing with it" {
   tab.store(:local, kept.walk_key, each(`{"seed":3,"mov`, `{"seed":3,"moves":["went_on"]}`))
   reload(tab)
   expect heading(tab) == ["The Greedy Wall", "0 of 4 leaps · try 2"]
-  choose(tab, "The Lantern Walk")
-  expect gauge(tab) == "Crossing 1, 15 drops"
   expect noted(tab) == [
+    "The Lantern Walk best 1 gate",
     "A Hand Under Cloth crossed in 1 try",
     "The Greedy Wall under way",
     "The Last Lamp under way",
   ]
+  choose(tab, "The Lantern Walk")
+  expect gauge(tab) == "Crossing 1, 15 drops"
 }
 
 test "if the browser won't save, the walk lasts for the visit, and no reload gives a drop back" {

@@ -90,7 +90,14 @@ pub fn reckoning(journey: Journey) -> Text {
 
 // What the list says beside a crossing.
 pub fn progress(best: Int?, is_under_way: Bool) -> Text? {
-  tries = best else return if is_under_way { "under way" } else { none }
-  crossed = "crossed in {tries.with_noun("try", "tries")}"
-  if is_under_way { "{crossed} · under way" } else { crossed }
+  note(best.map(tries => "crossed in {tries.with_noun("try", "tries")}"), is_under_way)
+}
+
+pub fn walk_progress(best_gates: Int, is_under_way: Bool) -> Text? {
+  note(if best_gates >= 1 { "best {gates(best_gates)}" } else { none }, is_under_way)
+}
+
+fn note(best: Text?, is_under_way: Bool) -> Text? {
+  shown = best else return if is_under_way { "under way" } else { none }
+  if is_under_way { "{shown} · under way" } else { shown }
 }

@@ -1,0 +1,34 @@
+import test_tabs
+import ./helpers { cross, noted, press_each, reload, set_out }
+
+with test_tabs
+
+const key = "five-fingers-best-walk"
+
+test "a best under 1, or one that can't be read, is none, and a gate is saved as it counts" {
+  set_time_limit(180s)
+  tab = set_out([(key, each(`{"gates":0}`, `{"gates":-3}`, "many"))])
+  expect noted(tab) == []
+  press_each(tab, [2, 4, 3])
+  tab.press("1")
+  expect tab.stored(:local, key) == some(`{"gates":1}`)
+}
+
+test "a better walk isn't replaced, even by a tab that hasn't heard of it" {
+  set_time_limit(120s)
+  tab = set_out()
+  tab.store(:local, key, `{"gates":4}`, is_heard: false)
+  cross(tab, 1)
+  expect tab.stored(:local, key) == some(`{"gates":4}`)
+}
+
+test "a best that couldn't be saved is saved by the next move, once there's room" {
+  set_time_limit(120s)
+  tab = set_out()
+  tab.set_storage_full(true)
+  cross(tab, 1)
+  tab.set_storage_full(false)
+  tab.press("enter")
+  reload(tab)
+  expect noted(tab) == ["The Lantern Walk best 1 gate · under way"]
+}
