@@ -98,7 +98,7 @@ pub fn open_walk() {
   claim @outing is :walk(now) and not now.has_ended()
 
   @outing = :walk(
-    if kept.latest_walk() is some(latest) and not latest.has_ended() {
+    if kept.take_up_walk() is some(latest) and not latest.has_ended() {
       latest
     } else {
       kept.start_walk()
@@ -116,7 +116,7 @@ pub fn new_walk() {
 pub fn is_behind() -> Bool { @outing is :walk(walked) and not kept.is_latest(walked) }
 
 // This takes up even a walk that has ended, so that you see what became of it.
-pub fn catch_up() { @outing = :walk(kept.latest_walk() else kept.start_walk()) }
+pub fn catch_up() { @outing = :walk(kept.take_up_walk() else kept.start_walk()) }
 
 // Whether this crossing is open, and no other tab has since moved on it and left it under way.
 pub fn shows_latest(number: Number) -> Bool {

@@ -226,6 +226,11 @@ test "a walk that couldn't be saved outlasts another tab's look, and gives way t
   press_each(second, helpers.walk_crossing(second, 1).route[..1])
   choose(first, "The Lantern Walk")
   expect heading(first)[1] == "1 of 4 leaps · try 1"
+
+  // Nor does it come back when a new walk replaces that one.
+  first.store(:local, kept.walk_key, `{"seed":4,"moves":[]}`)
+  choose(first, "The Lantern Walk")
+  expect gauge(first) == "Crossing 1, 15 drops" and are_at(first, 0, 0)
 }
 
 test "a walk whose save is damaged while it's open starts afresh at the next move" {

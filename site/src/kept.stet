@@ -51,6 +51,12 @@ pub fn latest_walk() -> Walk? {
   retrace.resume(Walk(found.seed), found.moves)
 }
 
+// The same, to be played. A walk of this tab's that has given way to it can't then come back.
+pub fn take_up_walk() -> Walk? {
+  if @unsaved.get(walk_key)?.text != walk_text() { _ = @unsaved.swap_remove(walk_key) }
+  latest_walk()
+}
+
 pub fn is_walk_under_way() -> Bool { latest_walk()?.is_under_way() else false }
 
 // Whether what's kept is just this walk, so that no other tab has moved on it or replaced it.
@@ -73,12 +79,17 @@ pub fn put_walk(walked: Walk) {
   write_text(walk_key, text, drops_older: true)
 }
 
+fn read_walk() -> KeptWalk? { json.try_decode<KeptWalk>(try walk_text()) }
+
 // A walk that couldn't be saved gives way to another tab's play, but not to one that it only drew.
-fn read_walk() -> KeptWalk? {
-  found = try json.try_decode<KeptWalk>(try read_text(walk_key))
-  if not found.moves.is_empty() { return found }
-  held = json.try_decode<KeptWalk>(@unsaved.get(walk_key)?.text else return found)
-  if held is some(played) and not played.moves.is_empty() { played } else { found }
+fn walk_text() -> Text? {
+  latest = read_text(walk_key)
+  held = @unsaved.get(walk_key) else return latest
+  if has_moves(held.text) and not has_moves(latest) { held.text } else { latest }
+}
+
+fn has_moves(text: Text?) -> Bool {
+  json.try_decode<KeptWalk>(text else return false) is some(found) and not found.moves.is_empty()
 }
 
 fn read(number: Number) -> Kept? { json.try_decode<Kept>(try read_text(key(number))) }
