@@ -5,7 +5,7 @@ import ./game
 import ./hands
 import ./paint/camera { Camera, Frame }
 import ./paint/geometry { Point, step_width, x_of }
-import ./paint/instant { Instant }
+import ./paint/instant { Instant, Oil }
 import ./paint/painter { Painter }
 import ./play
 import ./rules/crossing { Share }
@@ -76,6 +76,7 @@ fn this_instant() -> Instant {
     age: play.event_age(),
     aim: aim(),
     gaze: play.gaze,
+    oil: game.current_walk.map(walked => Oil { before: walked.oil_before, left: walked.oil }),
   }
 }
 

@@ -7,8 +7,12 @@ import ./geometry { Point, progress }
 // An age, in seconds, by which any event has played out and dried.
 pub const long_past = 1000.0
 
+// The lantern's drops before the latest event, and after it.
+pub data Oil { before: Int, left: Int }
+
+// Only a walk has `oil`.
 // `time` is the seconds by which things drift, and `age` is the seconds since the latest event.
-pub data Instant { scene: Scene, time: F64, age: F64, aim: Share?, gaze: Gaze }
+pub data Instant { scene: Scene, time: F64, age: F64, aim: Share?, gaze: Gaze, oil: Oil? }
 
 // The seconds since this leap was agreed, counting leaps from 0. All but the latest are long past.
 pub fn Instant.age_of_leap(self, leap: Int) -> F64 {

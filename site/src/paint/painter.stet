@@ -10,6 +10,7 @@ import ./camera { Camera, Frame }
 import ./geometry { Point, progress }
 import ./instant { Instant }
 import ./land
+import ./lantern
 import ./layout { Layout }
 import ./parting
 import ./pigments { Dusk, ink }
@@ -93,7 +94,6 @@ pub fn Painter.draw(edit self, pen: Pen, now: Instant) {
   pen.translate(origin.x, origin.y)
   pen.scale(@camera.zoom, @camera.zoom)
   land.draw(pen, @land, @camera.seen(@frame))
-  parting.draw_their_path(pen, now)
   @draw_market(pen, now)
   @draw_shawl(pen, now)
   @blooms.draw(pen, @layout, now)
@@ -107,7 +107,14 @@ fn Painter.draw_market(self, pen: Pen, now: Instant) {
   woken = Waking { step: journey.you(), wakefulness: progress(now.since_landing(), 0.0, 0.2) }
   waking = if journey.standing() == :fallen { some(woken) } else { none }
   @herd.draw(pen, @layout, @camera.seen(@frame), now.time, waking)
+
+  // Your path takes only the thinner of two washes of night, and the shawl takes neither.
+  feet = traveler.feet_at(@layout, now)
+  lantern.darken(pen, now, feet, 0.55)
+  parting.draw_their_path(pen, now)
   @buildings.stamp(pen)
+  lantern.darken(pen, now, feet, 0.27)
+  lantern.shine(pen, now, feet)
 }
 
 fn Painter.draw_shawl(self, pen: Pen, now: Instant) {

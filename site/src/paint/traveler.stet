@@ -6,19 +6,24 @@ import ../scene { clasp_time }
 import ./brush { Pen, dot, fill_shape, line_shape }
 import ./geometry { Point, progress }
 import ./instant { Arc, Instant, flown }
+import ./lantern
 import ./layout { Layout }
 import ./pigments { cotton, ink, madder, ochre }
 
 const skin = "#8a5232"
 
-pub fn draw(pen: Pen, layout: Layout, now: Instant) {
+pub fn feet_at(layout: Layout, now: Instant) -> Point {
   leap = Arc {
     from: layout.your_spot(now.scene.before.you()),
     to: layout.your_spot(now.scene.journey.you()),
   }
 
+  leap.at(flown(now.age_of_leap(now.scene.journey.taken.size - 1)))
+}
+
+pub fn draw(pen: Pen, layout: Layout, now: Instant) {
   age = now.age_of_leap(now.scene.journey.taken.size - 1)
-  feet = leap.at(flown(age))
+  feet = feet_at(layout, now)
   stride = (pi * flown(age)).sin()
   crouch = (pi * progress(age, 0.0, clasp_time)).sin()
     + (pi * progress(now.since_landing(), 0.0, 0.22)).sin()
@@ -30,6 +35,7 @@ pub fn draw(pen: Pen, layout: Layout, now: Instant) {
   brush.glow(pen, Point(0.0, -42.0), 62.0, cotton, 0.28)
   scarf(pen, now.time, stride)
   figure(pen, stride)
+  lantern.draw(pen, now, stride)
   pen.restore()
 }
 
