@@ -119,7 +119,7 @@ main > footer p { margin: 0; font-size: clamp(16px, 1.7vw, 21px); line-height: 1
 /* A walk's gauge shares the footer, which can't grow without covering the path. */
 
 main > footer.walking { grid-template-rows: auto 1fr minmax(94px, auto); gap: 2px; padding-block: 2px 10px; }
-main > footer.walking.low { grid-template: auto 1fr / 1fr minmax(228px, 1fr); gap: 2px 8px; padding: 2px 8px 4px; }
+main > footer.walking.low { grid-template: auto 1fr / 1fr 1fr; gap: 2px 8px; padding: 2px 8px 4px; }
 main > footer.walking.low > p { grid-area: 1 / 1 / 3; }
 
 .gauge { display: flex; align-items: center; gap: 0.6em; min-height: 30px; font-size: clamp(16px, 1.6vw, 20px); line-height: 1; white-space: nowrap; }
@@ -166,6 +166,7 @@ dialog h2 { font-size: 26px; font-weight: 400; }
   .terms b { font-size: 17px; }
   .terms span { font-size: 15px; }
   .gauge.out svg { display: none; }
+  .gauge.out .drops { padding-left: 0.6em; border-left: 1px solid rgb(248 234 210 / 0.5); }
   .ways:has(.aside) button { padding-inline: 10px; font-size: 16px; }
   .low .ways:has(.aside) button { flex: initial; padding-block: 0; line-height: 1; white-space: normal; }
   main > footer.low p, main > footer.walking p { line-height: 1.12; }
@@ -176,8 +177,8 @@ dialog h2 { font-size: 26px; font-weight: 400; }
   main > footer.walking p { font-size: clamp(14px, 2.2vw, 18px); }
   .walking .offer svg { width: 34px; height: 34px; }
   .walking .onward { gap: 4px; }
-  .walking.low .offer { padding-block: 2px; }
-  .walking.low .offer svg { width: 28px; height: 28px; }
+  .walking.low .offer { padding: 2px; }
+  .walking.low .offer svg { width: 26px; height: 26px; }
   .walking.low .primary { min-height: 34px; padding-block: 0; }
   .low .gauge { min-height: 26px; font-size: clamp(14px, 2.4vw, 16px); }
 }
