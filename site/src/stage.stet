@@ -15,6 +15,7 @@ pub var frame = window_frame()
 var sharpness = screen_sharpness()
 var opened = Clock.monotonic()
 var last_camera = Camera { x: 0.0, zoom: 1.0 }
+var last_rows = List<Camera>()
 var pointers = Pointers()
 var taps = Taps()
 
@@ -64,6 +65,7 @@ fn paint_crossing(pen: CanvasRenderingContext2D) {
     last_frame = Clock.monotonic()
     painter.draw(pen, now)
     @last_camera = painter.camera
+    @last_rows = painter.rows(now)
     leaps_drawn = now.scene.journey.taken.size
     _ = await Window.next_frame()
   }
@@ -82,8 +84,8 @@ fn this_instant() -> Instant {
 
 // The share that would carry you to the step at this pixel, if that's between shawl and ground.
 fn share_at(pixel: Point) -> Share? {
-  point = @last_camera.in_picture(@frame, pixel)
-  if not (-220.0 < point.y < 0.0) { return none }
+  points = @last_rows.map(row => row.in_picture(@frame, pixel))
+  point = try points.first_where(it => -220.0 < it.y < 0.0)
   Share.of((point.x / step_width).round().to_int_clamped() - game.current.journey.you())
 }
 

@@ -488,3 +488,40 @@ test "a burnt drop rises, a gate's drops fall, and the last drop leaves smoke" {
     wait(if goes_out { 4s } else { 1s })
   }
 }
+
+// At 390 by 844, 30 steps are folded into three rows of 12, and the last row ends at 648.
+fn in_rows(step: Int, height: F64) -> Point {
+  zoom = 32.5 / 84.0
+  Point(32.5 * (F64(step % 12) + 0.5), 648.0 - zoom * (32.0 + 500.0 * F64(2 - step / 12) + height))
+}
+
+fn steps_in_rows(tab: BrowserTab, heights: [F64], matches: fn(TestColor) -> Bool) -> List<Int> {
+  List.filled_by(30, step => step).filter(step => heights.any(height => {
+    at = in_rows(step, height)
+    matches(tab.color_at(css("canvas"), at.x, at.y))
+  }))
+}
+
+test "on an upright phone, the whole crossing is in rows that can be read and tapped" {
+  set_time_limit(180s)
+  tab = open_game()
+  tab.resize(390, 844, pixel_ratio: 2.0)
+  helpers.choose(tab, "The Last Lamp")
+  offer(tab, [4, 2, 4])
+  tab.press("v")
+  wait(2s)
+  expect steps_in_rows(tab, [288.0], is_indigo) == [0, 3, 4]
+  expect steps_in_rows(tab, [288.0], pixel => pixel.r > pixel.g + 70) == [1]
+
+  // Each of their steps has a mark or a dot, and each of yours that holds has a wall or a roof.
+  expect steps_in_rows(tab, [288.0], pixel => pixel.g < 160).size == 30
+  expect steps_in_rows(tab, [84.0, 120.0, 124.0, 128.0, 132.0, 136.0], pixel => pixel.r > 170)
+      .filter(step => step > 5)
+    == [6, 9, 10, 11, 13, 15, 16, 17, 20, 21, 25, 27, 28]
+
+  for (you, them) in [(9, 6), (11, 9), (15, 10)] {
+    press_picture(tab, :finger, in_rows(you, 150.0).x, in_rows(you, 150.0).y)
+    wait(800ms)
+    expect helpers.are_at(tab, you, them)
+  }
+}

@@ -4,6 +4,13 @@ import ./geometry { Point, Span, mix, step_width, x_of }
 // How much of the picture, from the ground up, a wide window shows.
 const scene_height = 620.0
 
+// A row of a folded crossing reaches from the top of the gate to a little below the ground.
+pub const row_top = -468.0
+const row_bottom = 32.0
+
+// The pixels that the rows leave for the heading.
+const heading_height = 64.0
+
 // The window, in CSS pixels.
 pub data Frame { width: F64, height: F64 }
 
@@ -21,8 +28,9 @@ pub fn Frame.closest_zoom(self) -> F64 {
   min(@ground() / scene_height, @width / (6.0 * step_width))
 }
 
-// `x` is the place that's in the middle of the window.
-pub data Camera { x: F64, zoom: F64 }
+// `x` is the place that's in the middle of the window, and `rise` lifts the ground by that many
+// pixels.
+pub data Camera { x: F64, zoom: F64, rise: F64 = 0.0 }
 
 // Where the player has chosen to look.
 pub type Gaze = travelers | whole_crossing | dragged_to(x: F64)
@@ -46,6 +54,28 @@ pub fn whole_crossing(frame: Frame, gate: Int) -> Camera {
   fitting(frame, x_of(-1), x_of(gate + 1))
 }
 
+// The whole crossing in rows, from the top down, like lines of writing. There are none unless that
+// makes it much larger than it is in one row.
+pub fn folded(frame: Frame, gate: Int) -> List<Camera> {
+  steps = min(row_steps(frame, gate, 2), min(row_steps(frame, gate, 3), row_steps(frame, gate, 4)))
+  zoom = frame.width / x_of(steps)
+  if zoom < 1.3 * whole_crossing(frame, gate).zoom { return [] }
+
+  rows = (gate + 1).ceil_div(steps)
+  List.filled_by(rows, row => Camera {
+    x: x_of(row * steps) + x_of(steps - 1) / 2.0,
+    zoom,
+    rise: zoom * (row_bottom + (row_bottom - row_top) * F64(rows - 1 - row)),
+  })
+}
+
+// The fewest steps to a row with which this many rows hold the crossing and fit the window.
+fn row_steps(frame: Frame, gate: Int, rows: Int) -> Int {
+  zoom = max(frame.ground() - heading_height, 1.0) / (F64(rows) * (row_bottom - row_top))
+  across = frame.width / (step_width * min(zoom, frame.closest_zoom()))
+  max((gate + 1).ceil_div(rows), across.ceil().to_int_clamped())
+}
+
 fn fitting(frame: Frame, left: F64, right: F64) -> Camera {
   Camera { x: (left + right) / 2.0, zoom: min(frame.closest_zoom(), frame.width / (right - left)) }
 }
@@ -60,9 +90,9 @@ pub fn Camera.seen(self, frame: Frame) -> Span {
 }
 
 pub fn Camera.on_screen(self, frame: Frame, point: Point) -> Point {
-  Point(frame.width / 2.0 + (point.x - @x) * @zoom, frame.ground() + point.y * @zoom)
+  Point(frame.width / 2.0 + (point.x - @x) * @zoom, frame.ground() - @rise + point.y * @zoom)
 }
 
 pub fn Camera.in_picture(self, frame: Frame, pixel: Point) -> Point {
-  Point(@x + (pixel.x - frame.width / 2.0) / @zoom, (pixel.y - frame.ground()) / @zoom)
+  Point(@x + (pixel.x - frame.width / 2.0) / @zoom, (pixel.y - frame.ground() + @rise) / @zoom)
 }

@@ -7,7 +7,7 @@ import ./brush { Pen }
 import ./buildings
 import ./camels { Herd, Waking }
 import ./camera { Camera, Frame }
-import ./geometry { Point, progress }
+import ./geometry { Point, Span, progress }
 import ./instant { Instant }
 import ./land
 import ./lantern
@@ -18,6 +18,7 @@ import ./shawl { Shawl }
 import ./sheet { Sheet }
 import ./sky { Sky }
 import ./stains
+import ./tally
 import ./traveler
 
 // What's kept from frame to frame, for one crossing.
@@ -78,35 +79,62 @@ fn Painter.wanted_camera(self, now: Instant) -> Camera {
   whole = camera.whole_crossing(@frame, journey.gate())
   match now.gaze {
     :travelers => near.toward(whole, parting.lift(now))
-    :whole_crossing => whole
+    // Rows are cut to and from, so meanwhile this camera stays with the travelers.
+    :whole_crossing => if @folded_rows(now).is_empty() { whole } else { near }
     :dragged_to(x) => Camera { ..near, x }
   }
 }
 
+fn Painter.folded_rows(self, now: Instant) -> List<Camera> {
+  if now.gaze == :whole_crossing { camera.folded(@frame, @layout.gate) } else { [] }
+}
+
+// A camera for each row of the picture.
+pub fn Painter.rows(self, now: Instant) -> List<Camera> {
+  folded = @folded_rows(now)
+  if folded.is_empty() { [@camera] } else { folded }
+}
+
 pub fn Painter.draw(edit self, pen: Pen, now: Instant) {
-  pen.save()
-  pen.scale(F64(pen.canvas.width) / @frame.width, F64(pen.canvas.height) / @frame.height)
-  @sky.draw(pen, @frame, @camera)
+  rows = @rows(now)
+  tops = rows.map(row => row.on_screen(@frame, Point(0.0, camera.row_top)).y.round())
+  for index, row in rows {
+    top = if index == 0 { 0.0 } else { tops[index] }
+    pen.save()
+    pen.scale(F64(pen.canvas.width) / @frame.width, F64(pen.canvas.height) / @frame.height)
+    brush.follow(pen, brush.box(0.0, top, @frame.width, tops.get(index + 1) else @frame.height))
+    pen.clip()
+    @draw_row(pen, now, row, rows.size > 1)
+    pen.restore()
+  }
+}
+
+fn Painter.draw_row(edit self, pen: Pen, now: Instant, row: Camera, is_folded: Bool) {
+  @sky.draw(pen, @frame, row)
   pen.fill_style = ink.css(1.0)
   pen.fill_rect(0, @frame.ground(), @frame.width, @frame.footer())
 
-  origin = @camera.on_screen(@frame, Point(0.0, 0.0))
+  origin = row.on_screen(@frame, Point(0.0, 0.0))
   pen.translate(origin.x, origin.y)
-  pen.scale(@camera.zoom, @camera.zoom)
-  land.draw(pen, @land, @camera.seen(@frame))
-  @draw_market(pen, now)
-  @draw_shawl(pen, now)
+  pen.scale(row.zoom, row.zoom)
+  seen = row.seen(@frame)
+
+  // Rows are for planning, so their small marks are drawn larger than life.
+  boldness = if is_folded { (0.75 / row.zoom).clamp(1.0, 2.4) } else { 1.0 }
+  land.draw(pen, @land, seen)
+  @draw_market(pen, now, seen)
+  @draw_shawl(pen, now, seen, boldness)
   @blooms.draw(pen, @layout, now)
-  traveler.draw_choices(pen, @layout, now)
+  if is_folded { tally.draw(pen, now, seen, boldness) }
+  traveler.draw_choices(pen, @layout, now, boldness)
   traveler.draw(pen, @layout, now)
-  pen.restore()
 }
 
-fn Painter.draw_market(self, pen: Pen, now: Instant) {
+fn Painter.draw_market(self, pen: Pen, now: Instant, seen: Span) {
   journey = now.scene.journey
   woken = Waking { step: journey.you(), wakefulness: progress(now.since_landing(), 0.0, 0.2) }
   waking = if journey.standing() == :fallen { some(woken) } else { none }
-  @herd.draw(pen, @layout, @camera.seen(@frame), now.time, waking)
+  @herd.draw(pen, @layout, seen, now.time, waking)
 
   // Your path takes only the thinner of two washes of night, and the shawl takes neither.
   feet = traveler.feet_at(@layout, now)
@@ -117,7 +145,7 @@ fn Painter.draw_market(self, pen: Pen, now: Instant) {
   lantern.shine(pen, now, feet)
 }
 
-fn Painter.draw_shawl(self, pen: Pen, now: Instant) {
+fn Painter.draw_shawl(self, pen: Pen, now: Instant, seen: Span, boldness: F64) {
   lift = parting.lift(now)
   if lift == 1.0 { return }
 
@@ -125,8 +153,8 @@ fn Painter.draw_shawl(self, pen: Pen, now: Instant) {
   pen.save()
   pen.translate(0, -300.0 * lift)
   pen.global_alpha = 1.0 - lift * lift
-  cloth.draw(pen, @camera.seen(@frame))
-  stains.draw(pen, now, @camera.seen(@frame))
+  cloth.draw(pen, seen)
+  stains.draw(pen, now, seen, boldness)
   parting.draw_shadow(pen, now)
   pen.restore()
 }

@@ -37,7 +37,7 @@ pub fn Sky.new(frame: Frame, dusk: Dusk) -> Sky {
 
 // The horizon sinks as the camera draws back, and the sky goes down with it.
 pub fn Sky.draw(self, pen: Pen, frame: Frame, camera: Camera) {
-  drop = horizon * (camera.zoom - frame.closest_zoom())
+  drop = horizon * (camera.zoom - frame.closest_zoom()) - camera.rise
   @sheet.stamp(pen, y: drop)
 
   blended = drop + min(drop, 60.0) + 1.0

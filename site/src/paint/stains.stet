@@ -32,9 +32,9 @@ pub fn press(now: Instant) -> Press {
   }
 }
 
-pub fn draw(pen: Pen, now: Instant, seen: Span) {
+pub fn draw(pen: Pen, now: Instant, seen: Span, boldness: F64) {
   for step in 0..=now.scene.journey.gate() {
-    if seen.is_near(x_of(step), 50.0) { stain(pen, now, step) }
+    if seen.is_near(x_of(step), 50.0) { stain(pen, now, step, boldness) }
   }
 
   if now.scene.event is :refused(pulses) {
@@ -59,19 +59,20 @@ pub fn draw(pen: Pen, now: Instant, seen: Span) {
 
 fn hand_spot(step: Int) -> Point { Point(x_of(step), their_spot(step).y - hand_height) }
 
-fn stain(pen: Pen, now: Instant, step: Int) {
+fn stain(pen: Pen, now: Instant, step: Int, boldness: F64) {
   spot = their_spot(step)
   soaked = soaked_in(now, step)
-  dot(pen, Point(spot.x, spot.y + 8.0), 2.6, plum.css(0.4 * (1.0 - soaked)))
+  dot(pen, Point(spot.x, spot.y + 8.0), 2.6 * boldness, plum.css(0.4 * (1.0 - soaked)))
   match now.scene.journey.feeling(step) {
     :unknown => return
-    :footing => ledge(pen, spot, soaked)
-    :gap => line_shape(
-      pen,
-      "M{spot.x - 9.0} {spot.y - 1.0}q10 8 18 18m0 -18q-10 8 -18 18",
-      4.0,
-      madder.css(0.85 * soaked),
-    )
+    :footing => ledge(pen, spot, soaked, boldness)
+    :gap => {
+      pen.save()
+      pen.translate(spot.x, spot.y + 8.0)
+      pen.scale(boldness, boldness)
+      line_shape(pen, "M-9 -9q10 8 18 18m0 -18q-10 8 -18 18", 4.0, madder.css(0.85 * soaked))
+      pen.restore()
+    }
   }
 }
 
@@ -90,13 +91,18 @@ fn soaked_in(now: Instant, step: Int) -> F64 {
   progress(now.age - felt_at, 0.0, 0.3)
 }
 
-fn ledge(pen: Pen, spot: Point, soaked: F64) {
+fn ledge(pen: Pen, spot: Point, soaked: F64, boldness: F64) {
   for layer in 0..3 {
     (radius, seed) = (7.0 + F64(layer), spot.x + F64(layer * 2))
     blot(pen, Point(spot.x, spot.y + radius), radius, seed, indigo, 0.25 * soaked, stretch: 3.7)
   }
 
-  line_shape(pen, "M{spot.x - 31.0} {spot.y + 2.0}q31 -2 62 0", 4.5, indigo.css(0.85 * soaked))
+  line_shape(
+    pen,
+    "M{spot.x - 31.0} {spot.y + 2.0}q31 -2 62 0",
+    4.5 * boldness,
+    indigo.css(0.85 * soaked),
+  )
 }
 
 // A pulse spreads in rings, and leaves a fingerprint so that it can still be counted afterward.

@@ -90,7 +90,7 @@ fn scarf(pen: Pen, time: F64, stride: F64) {
 }
 
 // Numbers the four steps ahead, and dots the way to the one that's aimed at.
-pub fn draw_choices(pen: Pen, layout: Layout, now: Instant) {
+pub fn draw_choices(pen: Pen, layout: Layout, now: Instant, boldness: F64) {
   if not now.is_choosing() { return }
 
   journey = now.scene.journey
@@ -103,12 +103,7 @@ pub fn draw_choices(pen: Pen, layout: Layout, now: Instant) {
     }
 
     if now.aim == some(share) { dotted(pen, leap, ochre.css(0.95)) }
-    marker(
-      pen,
-      Point(leap.to.x, leap.to.y - 19.0),
-      "{share}",
-      journey.holds_you(journey.you() + share),
-    )
+    marker(pen, leap.to, "{share}", journey.holds_you(journey.you() + share), boldness)
   }
 
   pen.restore()
@@ -119,10 +114,11 @@ pub fn dotted(pen: Pen, leap: Arc, color: Str) {
   for i in 1..dots { dot(pen, leap.at(F64(i) / F64(dots)), 2.1, color) }
 }
 
-fn marker(pen: Pen, center: Point, label: Str, has_footing: Bool) {
-  dot(pen, center, 13.0, if has_footing { ochre.css(1.0) } else { ink.css(0.6) })
-  pen.font = "bold 18px 'Times New Roman', serif"
+fn marker(pen: Pen, spot: Point, label: Str, has_footing: Bool, size: F64) {
+  center = Point(spot.x, spot.y - 19.0 * size)
+  dot(pen, center, 13.0 * size, if has_footing { ochre.css(1.0) } else { ink.css(0.6) })
+  pen.font = "bold {18.0 * size}px 'Times New Roman', serif"
   pen.text_align = :center
   pen.fill_style = if has_footing { ink.css(1.0) } else { cotton.css(0.6) }
-  pen.fill_text(label, center.x, center.y + 6.0)
+  pen.fill_text(label, center.x, center.y + 6.0 * size)
 }
