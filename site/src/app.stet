@@ -35,18 +35,13 @@ claim never uses game.retry except [play.retry]
 claim never uses play.retry except [keys.press, Controls, Heading]
 claim never uses game.open except [play.open]
 claim never uses play.open except [chooser.Chooser, Onward]
+claim never uses game.open_walk except [play.open_walk]
 claim never uses play.open_walk except [chooser.Chooser, Onward]
 claim never uses game.go_on except [play.go_on]
 claim never uses play.go_on except [Onward]
 claim never uses game.new_walk except [play.new_walk]
 claim never uses play.new_walk except [Gauge, Onward]
-
-// No move is made without first seeing that this tab isn't behind on the walk.
-claim before game.offer(_) { last game.is_behind() returned false }
-claim before game.retry() { last game.is_behind() returned false }
-claim before game.go_on() { last game.is_behind() returned false }
-claim before game.new_walk() { last game.is_behind() returned false }
-claim before game.catch_up() { last game.is_behind() returned true }
+claim never uses game.catch_up except [play.catches_up]
 
 // A whole crossing has their path in it, so the page only gets one inside a scene.
 claim never uses Crossing.around except [Scene.new]

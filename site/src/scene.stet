@@ -43,6 +43,7 @@ pub type Scene {
   pub readonly moves: List<Move> = [],
 }
   claim @journey.is_on(@place.crossing()) and @before.is_on(@place.crossing())
+  claim if @place is :numbered(number) { @journey.is_on(market.crossing_at(number)) }
   // The event that's played out is what really happened.
   claim match @event {
     :started => identical(@before, @journey) and @journey.you() == 0 and @journey.them() == 0

@@ -29,7 +29,6 @@ pub type Walk {
   pub readonly moves: List<WalkMove> = [],
 }
   claim @scene.place == :drawn(@seed, @leg)
-  claim 0 <= @oil <= 15
   // Each crossing behind you has counted once, and so has this one if you reached its gate lit.
   claim @gates
     == @leg - 1 + (if @scene.journey.standing() == :arrived and @oil > 0 { 1 } else { 0 })

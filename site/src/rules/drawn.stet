@@ -15,6 +15,8 @@ const longest_lead = 6
 
 // About one candidate in fifty will do.
 pub fn crossing_from(seed: Int, leg: Leg) -> Crossing {
+  claim result.route.size == min(2 + 2 * leg, 12)
+
   var rng = random.stream(seed, leg)
   loop {
     route = level_route(edit rng, 2 + 2 * min(leg, 5))
