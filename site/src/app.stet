@@ -65,7 +65,7 @@ view Page() {
     if play.has_begun { <Heading/> } else { <Title/> }
     <footer
       class.low={stage.frame.has_low_footer()}
-      class.walking={game.current_walk is not none}
+      class.walking={play.has_begun and game.current_walk is not none}
       style.min-height="{stage.frame.footer()}px"
     >
       if play.has_begun {

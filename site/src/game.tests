@@ -241,3 +241,10 @@ test "a walk whose save is damaged while it's open starts afresh at the next mov
   tab.press("4")
   expect gauge(tab) == "Crossing 1, 15 drops" and noted(tab) == []
 }
+
+test "a walk survives someone who clicks at random" {
+  set_time_limit(180s)
+  tab = set_out()
+  be_refused(tab, 1, times: 13)
+  tab.run_random_steps(40)
+}

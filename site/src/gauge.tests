@@ -63,6 +63,10 @@ test "the gauge, the words and the buttons fit with 15 drops, with 1 and with no
   helpers.press_each(tab, [1])
   expect says(tab, "you woke a camel") and tab.is_visible("New walk")
   expect_to_fit_below_ground(tab)
+
+  // The title has no gauge, and keeps its own layout.
+  tab.reload()
+  expect gauge(tab) == "" and tab.count(css(".walking")) == 0
   tab.press("r")
   helpers.cross(tab, 1)
   expect says(tab, "the walk ends")
