@@ -103,7 +103,7 @@ pub fn Painter.draw(edit self, pen: Pen, now: Instant) {
     pen.save()
     pen.scale(F64(pen.canvas.width) / @frame.width, F64(pen.canvas.height) / @frame.height)
     brush.follow(pen, brush.box(0.0, top, @frame.width, tops.get(index + 1) else @frame.height))
-    pen.clip()
+    if rows.size > 1 { pen.clip() }
     @draw_row(pen, now, row, rows.size > 1)
     pen.restore()
   }
