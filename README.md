@@ -1,6 +1,6 @@
 # Five Fingers Between Us
 
-A platform game in Hargeisa's camel market at dusk. Each leap shares five fingers of distance between you and a partner whose path is hidden behind a shawl. You make an offer, and they clasp it or squeeze back another, as pulses in the cloth. There are eight crossings from sunset to nightfall, and then as many night crossings as you like.
+A platform game in Hargeisa's camel market at dusk. Each leap shares five fingers of distance between you and a partner whose path is hidden behind a shawl. You make an offer, and they clasp it or squeeze back another, as pulses in the cloth. There are eight crossings from sunset to nightfall, and then as many night crossings as you like. On the Lantern Walk, every answer matters.
 
 It's a web page that draws on a 2D canvas, written in Stet. Stet's pages are experimental, and this one has only been tried in Chromium.
 
@@ -63,28 +63,32 @@ These must always hold:
 
 ## What's proved
 
-These are claims in rules/, scene.stet, replay.stet, kept.stet, game.stet and app.stet, and hold for every crossing and every series of offers.
+These are claims in rules/, scene.stet, replay.stet, walk.stet, retrace.stet, best.stet, kept.stet, game.stet and app.stet, and hold for every crossing and every series of offers.
 
 - **You jump only when both agree.** A clasp moves you by your share and them by the rest of five. A refusal moves nobody. Nothing else on the page moves anyone forward, and only the keys, the path and the four hands can make a new offer.
 - **Your partner is honest.** They refuse exactly when they would fall, and they never fall. Every refusal comes with a counteroffer, chosen as described above, and the scene has a pulse for each finger that they ask for.
 - **Every crossing can bring you both to the gate.** Whatever has happened so far, a retry and then the right offers do that.
 - **What you learn is true.** A step that's known as footing or as a gap is one. A clasp makes its landing known, a refusal its gap, and a counteroffer its footing.
 - **You learn nothing else.** A crossing begins with their path hidden between the start and the gate, and an answer shows no other step, until you've both arrived.
-- **A retry** puts you both at the start, on the same crossing, with all that you've felt. But once the last leap is agreed, even while it's in the air, a retry starts afresh, with a clean cloth and new counts. Only the keys and the buttons above and below the picture can retry, and only the list and "Next crossing" can open a crossing.
+- **A retry** puts you both at the start, on the same crossing, with all that you've felt. But once the last leap is agreed, even while it's in the air, a retry starts afresh, with a clean cloth and new counts, or on a walk does nothing. Only the keys and the buttons above and below the picture can retry, and only the list and "Next crossing" can open a named or night crossing.
 - **The counts are exact.** A crossing begins at try 1, with no refusals. Each refusal is counted once, and a retry adds a try if you had left the start. Nothing else changes them, short of starting afresh.
 - **You're stranded** exactly when you haven't fallen or arrived, and each of the four leaps is known to drop one of you. That's never while some leap could still land you both. If none can, it's by the time that you've offered each one that you could land.
 - **Coming back changes nothing.** After any offers and retries that leave a crossing under way, its recorded moves give back the very same scene: the places, the leaps, the cloth, the counts and the last answer. Getting those moves to and from the browser is only tested.
 - **No save can break a rule.** Whatever moves are read, you get a fresh crossing, or one that those very offers and retries, answered that way, leave under way. So your partner is on footing, and every mark is true.
 - **A best result is one that you played.** It's recorded only when you've both arrived, under that crossing's number, with that journey's tries. Playing again never loses one or makes one worse. No result is under 1.
+- **A walk's oil is exact.** It begins at 15 and stays from 0 to 15. An offer, a retry and going on each change it just as the rules above say. It only rises as a gate counts, each gate counts once, and a lantern that's out stays out.
+- **A walk has the same partner and cloth,** lit or dark, so each of its crossings can be made. They have 4, 6, 8, 10 and then 12 leaps, and each begins fresh.
+- **A walk comes back the same.** Its recorded moves give back the very same walk, with its oil and gates, and moves that couldn't have been made give none. Saving them, and a tab's catching up, are only tested.
+- **Recording a walk** leaves the greater of your best and that walk's gates. Saving it is only tested.
 
 ### Where the proofs stop
 
-- They cover the scene that the page holds, and each of game.stet's three ways to change it. A fourth would need its own claim. Of opening a crossing, they say only that it's the right one, and fresh or under way. That part rests on Stet's experimental model of a page.
+- They cover the scene or the walk that the page holds, and each of game.stet's ways to change it, except catching up. Another would need its own claim. Of opening a crossing, they say only that it's the right one, and fresh or under way, and of opening the walk, that it hasn't ended. That part rests on Stet's experimental model of a page.
 - They don't say that a key or a click passes on the right share, that a move or an arrival does get saved, that saving it keeps the browser's other results, or what's drawn and written from the scene. Those are only tested.
 - They can't tell a possible result or series of moves that was written by hand from one that you played.
 - They keep the page from reading the partner's path, but a new function in rules/ could still give it out.
-- They're about calls that return. That laying a crossing and playing it never panic is only tested, with generated numbers and moves.
-- That a night crossing's route gives each of you half of the fingers is checked at run time, as it's laid.
+- They're about calls that return. That laying a crossing and playing it never panic, and that drawing a walk's crossing ends, are only tested, with generated numbers and moves.
+- That a night or a walk's crossing has a route that gives each of you half of the fingers is checked at run time, as it's laid. So are a walk's one way across and its wrong turnings, on every draw, and a test counts both in another way.
 
 ## What's only tested
 
@@ -94,15 +98,18 @@ These are claims in rules/, scene.stet, replay.stet, kept.stet, game.stet and ap
 - In the second to eighth crossings, always taking the most strands you. The first 32 night crossings can be made, and are seldom crossed by luck.
 - A crossing keeps its number, which its best result is saved by. Both paths are written out for the eight named crossings, and for night crossings 1 to 12, 100 and 1,000.
 - A result is saved as the last leap is agreed, and outlasts a retry, a reload and another tab's save. A bad entry among the saved results takes no other with it.
-- The rest of "What's kept": saving each move, where the page opens, the list, two tabs, damaged saves and a browser that's full. A browser has no lock on its storage, so two arrivals within a few milliseconds could still lose one result.
+- The rest of "What's kept": saving each move, where the page opens, the list, two tabs, damaged saves and a browser that's full. A browser has no lock on its storage, so two arrivals within a few milliseconds could still lose one result, and two moves on the walk one move.
+- The walk on the page: when "New walk" is offered, saving each move and each best, catching up, a damaged save and a browser that's full. Four drawn crossings are written out, since a kept walk depends on its seed.
+- The pool of light shrinks, a burning drop, a refill and the smoke are drawn, and your path and the marks show in the dark. The gauge fits from 320 by 320 up, and the status gives the drops and the crossing.
+- On an upright phone, the whole crossing has each step in just one row, where its marks can be read and its steps tapped.
 - The words, the counts as they're shown, the keys, the pointer and the dotted leap. A double press on a dialog's button makes no offer on the path behind it.
 - Each answer changes the status that a screen reader is given. Nobody has tried it with one.
-- The words and buttons fit windows from 320 by 320 up. The heading ends above the shawl.
+- The words and buttons fit windows from 320 by 320 up. The heading ends above the shawl, though its shading may reach the top row's hem when the crossing is in rows.
 
 The rest of the painting was checked by eye. The order of the sounds is tested, but nobody has listened to them or felt the vibration. That coming back is silent, and that the game plays with storage forbidden, were each checked once by hand.
 
 ## The code
 
-In site/src/, rules/ has the game with no page in it. scene.stet adds the latest event and the moves so far, kept.stet saves those moves, and replay.stet makes a scene from them again. game.stet holds the scene and the best results, play.stet adds the timing and the sound, and stage.stet runs the canvas, which paint/ draws on. The views begin in app.stet.
+In site/src/, rules/ has the game with no page in it. scene.stet adds the latest event and the moves so far, kept.stet saves those moves, and replay.stet makes a scene from them again. walk.stet chains scenes and burns the oil, and retrace.stet makes a walk again from its moves. game.stet holds the scene or the walk, and the best results, play.stet adds the timing and the sound, and stage.stet runs the canvas, which paint/ draws on. The views begin in app.stet.
 
 The page uses Stet's look, icons, dialog, tooltips, shortcuts and extra/gestures. It leaves out extra/zoomable, since the game's own camera has to follow the travelers and repaint the canvas.
