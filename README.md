@@ -25,6 +25,17 @@ The brief left these open:
 - Greed may sometimes get across at night, so every night crossing stays as it's laid.
 - There will be no ninth named crossing ahead of the night ones, and each result stays with the crossing that it was made on.
 
+## What a counteroffer crosses out
+
+When they squeeze back, look at their four landings, from one to four steps ahead of them. The one that they ask for gets a stain, and the one that you offered gets a cross. So does each other gap that's no farther from the one that you offered than the one that they ask for.
+
+- The offered landing's cross appears at once, and the others with the last pulse.
+- They're crosses like any other. They strike out their hands, count toward being stranded, and outlast a retry. A struck-out hand can still be offered, at the usual cost.
+- A refusal counts once and burns one drop, however many steps it crosses out.
+- Play that was saved before this rule comes back with the same places, counts and oil, and gains its crosses. That holds even if it went on bargaining where those crosses now strand you.
+
+**An open question for the owner: ties.** The ticket crosses out every landing that's no farther, but they ask for the shorter of two that are as close, so the longer may be footing. In The Water Troughs, offer 2: they ask for step 2, and could also land on step 4. Every mark has to be true, so such a step is left unmarked. If the longer is a gap, it's crossed out as the ticket asks. So after a tie the cloth tells a little more than the pulses do, since a longer landing that's left bare must be footing. Should it be left bare either way? That would be a change to `partner.passed_over` and its claims.
+
 ## The Lantern Walk
 
 A walk is a chain of crossings, newly drawn for each walk: 4 leaps, then 6, 8, 10, and 12 from there on. Each has exactly one way across, and at a third or more of that way's leaps, some wrong offer would also land you both. It heads the list, and The Last Lamp's gate offers it too. The named and night crossings have no lantern.
