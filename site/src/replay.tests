@@ -5,7 +5,7 @@ test "the places, the cloth, the counts and the last try all come back" {
   lamp = resume(Scene(:numbered(8)), [:refused(4), :agreed(2), :retried, :agreed(2)])
   trip = lamp.journey
   expect (trip.you(), trip.them(), trip.tries, trip.refusals) == (2, 3, 2, 1)
-  expect [1, 2, 3].map(step => trip.feeling(step)) == [:gap, :unknown, :footing]
+  expect [1, 2, 3].map(step => trip.feeling(step)) == [:gap, :gap, :footing]
   expect lamp.last_try == [2] and lamp.event == :leapt(2)
 }
 

@@ -34,10 +34,10 @@ test "the shawl shows only what has been felt, and still shows it after a retry"
   expect footing(tab) == [0] and gaps(tab) == []
   offer(tab, [4, 3, 3])
   wait(2s)
-  expect footing(tab) == [0, 2, 6] and gaps(tab) == [1, 4]
+  expect footing(tab) == [0, 2, 6] and gaps(tab) == [1, 3, 4, 5]
   tab.click("Back to the start")
   wait(300ms)
-  expect footing(tab) == [0, 2, 6] and gaps(tab) == [1, 4] and pressed(tab) == [0]
+  expect footing(tab) == [0, 2, 6] and gaps(tab) == [1, 3, 4, 5] and pressed(tab) == [0]
 }
 
 test "the cloth pulses once for each finger that they ask for, and their footing shows at the last" {
@@ -389,7 +389,7 @@ test "the marks on the cloth outlast a look at another crossing" {
   helpers.choose(tab, "The Greedy Wall")
   tab.click("Try again")
   wait(3s)
-  expect footing(tab) == [0, 2, 3] and gaps(tab) == [5]
+  expect footing(tab) == [0, 2, 3] and gaps(tab) == [4, 5, 6]
 }
 
 type Absence = reload | other_crossing
@@ -511,7 +511,7 @@ test "on an upright phone, the whole crossing is in rows that can be read and ta
   tab.press("v")
   wait(2s)
   expect steps_in_rows(tab, [288.0], is_indigo) == [0, 3, 4]
-  expect steps_in_rows(tab, [288.0], pixel => pixel.r > pixel.g + 70) == [1]
+  expect steps_in_rows(tab, [288.0], pixel => pixel.r > pixel.g + 70) == [1, 2]
 
   // Each of their steps has a mark or a dot, and each of yours that holds has a wall or a roof.
   expect steps_in_rows(tab, [288.0], pixel => pixel.g < 160).size == 30

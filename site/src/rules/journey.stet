@@ -14,8 +14,10 @@ pub type Journey {
   pub readonly taken: List<Share> = [],
   pub readonly tries: Int = 1,
   pub readonly refusals: Int = 0,
-  // The steps of their path that an answer has been about, in any try.
+  // The steps of their path that were offered or asked for, in any try.
   felt: Set<Int> = Set(),
+  // The gaps that a counteroffer has passed over, in any try.
+  passed_over: Set<Int> = Set(),
 }
   // Whatever is offered, the partner never falls.
   claim @crossing.theirs.has(5 * @taken.size - distance(@taken))
@@ -63,10 +65,12 @@ pub fn Journey.holds_you(self, step: Int) -> Bool { @crossing.yours.has(step) }
 pub fn Journey.feeling(self, step: Int) -> Feeling {
   claim if result == :footing { @crossing.theirs.has(step) }
   claim if result == :gap { not @crossing.theirs.has(step) }
+  spec is_unmarked = not @felt.has(step) and not @passed_over.has(step)
   claim (result == :unknown)
-    == (0 < step < @gate() and not @felt.has(step) and (@you() != @gate() or @them() != @gate()))
+    == (0 < step < @gate() and is_unmarked and (@you() != @gate() or @them() != @gate()))
 
-  is_known = step <= 0 or step >= @gate() or @felt.has(step) or @has_arrived()
+  is_marked = @felt.has(step) or @passed_over.has(step)
+  is_known = step <= 0 or step >= @gate() or is_marked or @has_arrived()
   if not is_known { return :unknown }
   if @crossing.theirs.has(step) { :footing } else { :gap }
 }
@@ -132,15 +136,33 @@ pub fn Journey.offer(edit self, share: Share) -> Answer? {
   claim if result is some(:squeeze(_)) { @feeling(@them() + 5 - share) == :gap }
   claim if result is some(:squeeze(some(pulses))) { @feeling(@them() + pulses) == :footing }
   claim every step in old @felt { @felt.has(step) }
+  claim every step in old @passed_over { @passed_over.has(step) }
   claim identical(@crossing, old @crossing)
+
+  // Each other landing that's no farther from the offered one is crossed out, unless it's a longer
+  // leap that's just as close and would hold them.
+  claim if result is some(:squeeze(some(pulses))) {
+    every leap in 1..=4 {
+      (off, asked_off) = ((leap - (5 - share)).abs(), (pulses - (5 - share)).abs())
+      is_sound_tie = off == asked_off and leap > pulses and @holds_them(@them() + leap)
+      if leap != pulses and off <= asked_off and not is_sound_tie {
+        @feeling(@them() + leap) == :gap
+      }
+    }
+  }
 
   // A clasp teaches you of their landing. Short of the gate, no answer teaches anything more.
   claim if result is some(:clasp) { @feeling(@them()) == :footing }
   claim every step: Int {
     is_offered = result is not none and step == old @them() + 5 - share
     is_asked_for = result is some(:squeeze(some(pulses))) and step == old @them() + pulses
+    is_passed_over = result is some(:squeeze(some(pulses)))
+      and 1 <= step - old @them() <= 4
+      and (step - old @them() - (5 - share)).abs() <= (pulses - (5 - share)).abs()
+      and @feeling(step) == :gap
     is_offered
       or is_asked_for
+      or is_passed_over
       or @standing() == :arrived
       or @feeling(step) == (old self).feeling(step)
   }
@@ -160,7 +182,12 @@ pub fn Journey.offer(edit self, share: Share) -> Answer? {
     :clasp => @taken.push(share)
     :squeeze(pulses) => {
       @refusals += 1
-      if pulses is some(asked) { @felt.add(them + asked) }
+      if pulses is some(asked) {
+        @felt.add(them + asked)
+        for step in partner.passed_over(@crossing.theirs, them, rest(share), asked) {
+          @passed_over.add(step)
+        }
+      }
     }
   }
 
@@ -172,6 +199,7 @@ pub fn Journey.offer(edit self, share: Share) -> Answer? {
 pub fn Journey.retry(edit self) {
   claim @you() == 0 and @them() == 0
   claim identical(@felt, old @felt) and identical(@crossing, old @crossing)
+  claim identical(@passed_over, old @passed_over)
   claim @tries == old @tries + (if old @you() > 0 { 1 } else { 0 })
   claim @refusals == old @refusals
 

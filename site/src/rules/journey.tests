@@ -17,7 +17,7 @@ table mark(feeling: Feeling) -> Str {
 test "their path begins hidden, and each answer shows only the steps that it's about" {
   var journey = sample()
   expect cloth(journey) == "#?????????#"
-  for (share, shown) in [(4, "#.#???????#"), (2, "#.##??????#"), (3, "#.##?.?#??#")] {
+  for (share, shown) in [(4, "#.#???????#"), (2, "#.##??????#"), (3, "#.##...#??#")] {
     _ = journey.offer(share)
     expect cloth(journey) == shown
   }
@@ -34,6 +34,75 @@ test "a refusal moves nobody, and tells of one gap and one footing" {
   expect journey.offer(4) == some(:squeeze(2))
   expect (journey.you(), journey.them(), journey.refusals) == (0, 0, 1)
   expect [1, 2, 3, 4].map(step => journey.feeling(step)) == [:gap, :footing, :unknown, :unknown]
+}
+
+// The cloth after these offers, when this is their path and yours has no gap.
+fn cloth_after(theirs: Str, route: crossing.Route, offers: List<Share>) -> Text {
+  steps = List.filled_by(theirs.size, step => step)
+  var journey = Journey(Crossing.around(route, steps, steps.filter(step => theirs[step] == '#')))
+  for share in offers { _ = journey.offer(share) }
+  cloth(journey)
+}
+
+test cloth_after {
+  // All that's nearer to the offered landing is crossed out, on both sides, and nothing farther.
+  "#...#....##", [1, 2, 3, 4], [4] => "#...#?????#"
+  "#...#....##", [1, 2, 3, 4], [2] => "#?..#?????#"
+  "##...#..#.#", [4, 1, 2, 3], [1] => "##...?????#"
+  "##...#..#.#", [4, 1, 2, 3], [2] => "##...?????#"
+  "#.#..#..#.#", [3, 2, 2, 3], [4] => "#.#???????#"
+  // A longer leap that's just as close is crossed out if it's a gap, and left bare if it isn't.
+  "#.#..#..#.#", [3, 2, 2, 3], [2] => "#?#..?????#"
+  "#.#.##..#.#", [3, 2, 2, 3], [2] => "#?#.??????#"
+  "##...#..#.#", [4, 1, 2, 3], [3] => "##..??????#"
+  "##.#.#..#.#", [4, 1, 2, 3], [3] => "##.???????#"
+}
+
+// The ticket's rule, as marks on a plain list, except that no cross is put on footing.
+fn mark_answer(edit marks: List<Text>, theirs: Set<Int>, them: Int, share: Share, answer: Answer) {
+  offered = them + 5 - share
+  :squeeze(some(pulses)) = answer else {
+    marks[offered] = "#"
+    return
+  }
+
+  asked = them + pulses
+  marks[asked] = "#"
+  for landing in them + 1..=them + 4 {
+    if theirs.has(landing) or landing >= marks.size { continue }
+    if (landing - offered).abs() <= (asked - offered).abs() { marks[landing] = "." }
+  }
+}
+
+// A none is a retry.
+test "the cloth follows a plain model, through any offers and retries" (
+  footing: [Bool; 15],
+  offers: List<Share?>,
+) {
+  steps = List.filled_by(15, step => step)
+  laid = Crossing.around([1, 4, 1, 4, 1, 4], steps, steps.filter(step => footing[step]))
+  var journey = Journey(laid), marks = List.filled(16, Text("?"))
+  for step in [0, 15] { marks[step] = "#" }
+  for offered in offers {
+    them = journey.them()
+    if offered is some(share) {
+      if journey.offer(share) is some(answer) {
+        mark_answer(edit marks, laid.theirs, them, share, answer)
+      }
+    } else {
+      journey.retry()
+    }
+
+    if journey.standing() == :arrived { return }
+    expect cloth(journey) == marks.join("")
+  }
+}
+
+test "a counteroffer's crosses can strand you, though you never offered the leap that you could land" {
+  var journey = sample()
+  for share in [3, 4] { _ = journey.offer(share) }
+  expect journey.offer(4) == some(:squeeze(4))
+  expect (journey.standing(), journey.refusals) == (:stranded, 1) and journey.offer(3) is none
 }
 
 test "they agree to a leap that drops you, since they can't see your path" {
