@@ -49,7 +49,7 @@ fn opening() -> Outing {
 pub fn offer(share: Share) -> Bool {
   claim result == (old @outing.scene().journey.standing() == :bargaining)
   claim match old @outing {
-    :crossing(was) => @outing is :crossing(now) and identical(now, was.after_offer(share))
+    :crossing(was) => @outing is :crossing(now) and identical(now, was.after_offer(share, false))
     :walk(was) => @outing is :walk(now) and identical(now, was.after_offer(share))
   }
 

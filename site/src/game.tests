@@ -248,3 +248,17 @@ test "a walk survives someone who clicks at random" {
   be_refused(tab, 1, times: 13)
   tab.run_random_steps(40)
 }
+
+// The first refusal now strands you, and once didn't.
+test "an older walk that went on bargaining past the new crosses keeps its oil and its gates" {
+  set_time_limit(120s)
+  stranding = `{"agreed":2},{"agreed":2},{"refused":4},{"refused":3},{"refused":2}`
+  across = `{"agreed":2},{"agreed":4},{"agreed":3},{"agreed":1}`
+  tab = helpers.open_saved([
+    (kept.walk_key, `{"seed":3,"moves":[` + stranding + `,"retried",` + across + `,"went_on"]}`),
+  ])
+  expect gauge(tab) == "Crossing 2, 13 drops"
+  be_refused(tab, 2)
+  reload(tab)
+  expect gauge(tab) == "Crossing 2, 12 drops"
+}

@@ -252,3 +252,15 @@ test "the page opens on a save that's damaged in every way, and keeps the parts 
   expect heading(tab) == ["A Hand Under Cloth", "0 of 4 leaps · try 1"]
   expect noted(tab) == ["The Greedy Wall under way", "Tea Sellers' Row crossed in 4 tries"]
 }
+
+test "an older save that the new crosses strand comes back stranded, and takes no new offer" {
+  set_time_limit(120s)
+  saved = `{"moves":[{"agreed":3},{"agreed":4},{"refused":3},{"refused":3}]}`
+  tab = open_saved([("five-fingers-last-offer", "3"), (key(3), saved)])
+  expect are_at(tab, 7, 3) and tab.has_text(css("footer [role=status]"), "Refusal 2.")
+  tab.press("4")
+  expect tab.stored(:local, key(3)) == some(saved)
+  tab.click("Try again")
+  reload(tab)
+  expect heading(tab) == ["Tea Sellers' Row", "0 of 6 leaps · try 2"]
+}

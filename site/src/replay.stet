@@ -15,7 +15,7 @@ pub fn resume(fresh: Scene, moves: [Move]) -> Scene {
     invariant if after_moves(fresh, moves[..made]) is some(played) { identical(replayed, played) }
 
     match move {
-      :agreed(share) | :refused(share) => _ = replayed.offer(share)
+      :agreed(share) | :refused(share) => _ = replayed.offer(share, is_kept: true)
       :retried => replayed.retry()
     }
   }
@@ -31,6 +31,12 @@ pub proof fn comes_back_the_same(fresh: Scene, moves: [Move]) {
   }
 
   records_its_moves(fresh, moves)
+}
+
+// That covers the player's own offers, since each does nothing, or just what a kept one does.
+pub proof fn is_offered_again_the_same(earlier: Scene, share: Share) {
+  spec later = earlier.after_offer(share, false)
+  claim identical(later, earlier) or identical(some(later), offered(earlier, share))
 }
 
 proof fn records_its_moves(fresh: Scene, moves: [Move]) {
@@ -60,7 +66,7 @@ fn offered(earlier: Scene, share: Share) -> Scene? {
       or later.moves == earlier.moves + [:refused(share)])
 
   var played = earlier
-  _ = played.offer(share)
+  _ = played.offer(share, is_kept: true)
   played
 }
 

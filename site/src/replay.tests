@@ -29,6 +29,62 @@ test "moves that couldn't have been made, or that reach the gate, start afresh" 
   expect starts_afresh(1, [:agreed(3), :agreed(1), :agreed(4), :agreed(2)])
 }
 
+// In Tea Sellers' Row, the last of these now strands you. It once took a refused 4 as well.
+const crossed_out: List<Move> = [:agreed(3), :agreed(4), :refused(3)]
+
+test "an older save may go on bargaining where a counteroffer's crosses now strand you" {
+  for (later, you, tries, refusals) in [
+    (List<Move>(), 7, 1, 1),
+    ([:refused(3), :refused(4)], 7, 1, 3),
+    ([:agreed(2)], 9, 1, 1),
+    ([:refused(4), :retried, :agreed(3)], 3, 2, 2),
+  ] {
+    trip = resume(Scene(:numbered(3)), crossed_out + later).journey
+    expect (trip.you(), trip.tries, trip.refusals) == (you, tries, refusals)
+  }
+
+  // No play, old or new, could go on from here.
+  expect starts_afresh(3, crossed_out + [:refused(4), :refused(4)])
+}
+
+// The game as it was before those crosses, on bare footing. It retries whenever a try is over, and
+// stops short of the gate.
+fn older_moves(laid: crossing.Crossing, offers: [Share]) -> List<Move> {
+  var moves = List<Move>(), crosses = Set<Int>(), you = 0, them = 0
+  for share in offers {
+    if you + share == laid.gate and them + 5 - share == laid.gate { break }
+    if laid.theirs.has(them + 5 - share) {
+      moves.push(:agreed(share))
+      you += share
+      them += 5 - share
+    } else {
+      moves.push(:refused(share))
+      crosses.add(them + 5 - share)
+    }
+
+    has_hope = crossing.shares.any(
+      it => laid.yours.has(you + it)
+        and them + 5 - it <= laid.gate
+        and not crosses.has(them + 5 - it)
+    )
+    if not laid.yours.has(you) or not has_hope {
+      moves.push(:retried)
+      you = 0
+      them = 0
+    }
+  }
+
+  moves
+}
+
+test "whatever the older game could have saved comes back" (offers: List<Share>) {
+  set_time_limit(120s)
+  for number in 1..=8 {
+    moves = older_moves(market.crossing_at(number), offers)
+    expect resume(Scene(:numbered(number)), moves).moves == moves
+  }
+}
+
 // A none is a retry.
 test "after any play, a crossing comes back as it was left, unless it was made" (
   number: Number,

@@ -14,7 +14,7 @@ pub fn resume(fresh: Walk, moves: [WalkMove]) -> Walk? {
     invariant if after_moves(fresh, moves[..made]) is some(played) { identical(retraced, played) }
 
     _ = match move {
-      :agreed(share) | :refused(share) => retraced.offer(share)
+      :agreed(share) | :refused(share) => retraced.offer(share, is_kept: true)
       :retried => retraced.retry()
       :went_on => retraced.go_on()
     }
@@ -31,6 +31,12 @@ pub proof fn comes_back_the_same(fresh: Walk, moves: [WalkMove]) {
   }
 
   records_its_moves(fresh, moves)
+}
+
+// That covers the player's own offers, since each does nothing, or just what a kept one does.
+pub proof fn is_offered_again_the_same(earlier: Walk, share: Share) {
+  spec later = earlier.after_offer(share)
+  claim identical(later, earlier) or identical(some(later), offered(earlier, share))
 }
 
 proof fn records_its_moves(fresh: Walk, moves: [WalkMove]) {
@@ -61,7 +67,7 @@ fn offered(earlier: Walk, share: Share) -> Walk? {
       or later.moves == earlier.moves + [:refused(share)])
 
   var played = earlier
-  _ = played.offer(share)
+  _ = played.offer(share, is_kept: true)
   played
 }
 

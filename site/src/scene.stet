@@ -78,10 +78,10 @@ pub fn Scene.is_under_way(self) -> Bool {
 }
 
 // Returns false if the try is over, so that there was no answer.
-pub fn Scene.offer(edit self, share: Share) -> Bool {
+pub fn Scene.offer(edit self, share: Share, is_kept: Bool = false) -> Bool {
   spec was = old @journey
-  spec is_agreed = was.standing() == :bargaining and was.holds_them(was.them() + 5 - share)
-  claim result == (was.standing() == :bargaining)
+  spec is_agreed = was.is_open(is_kept) and was.holds_them(was.them() + 5 - share)
+  claim result == was.is_open(is_kept)
   claim if result { identical(@before, was) } else { identical(self, old self) }
   claim @place == old @place and @last_try == old @last_try
 
@@ -102,13 +102,13 @@ pub fn Scene.offer(edit self, share: Share) -> Bool {
   }
 
   // So all that Journey.offer claims, of the cloth and the counts, holds for the scene too.
-  claim identical(@journey, was.after_offer(share))
+  claim identical(@journey, was.after_offer(share, is_kept))
 
   // It's under way from the first answer until the last leap is agreed.
   claim if result { @is_under_way() == (@journey.standing() != :arrived) }
 
   before = copy @journey
-  answer = @journey.offer(share) else return false
+  answer = @journey.offer(share, is_kept) else return false
   @before = before
   @moves.push(if answer == :clasp { :agreed(share) } else { :refused(share) })
   @event = match answer {
@@ -147,9 +147,9 @@ pub fn Scene.retry(edit self) {
   @event = :started
 }
 
-pub spec fn Scene.after_offer(self, share: Share) -> Scene {
+pub spec fn Scene.after_offer(self, share: Share, is_kept: Bool) -> Scene {
   var scene = self
-  _ = scene.offer(share)
+  _ = scene.offer(share, is_kept)
   scene
 }
 

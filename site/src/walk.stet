@@ -53,16 +53,16 @@ pub fn Walk.has_ended(self) -> Bool { @is_at_gate() and not @is_lit() }
 pub fn Walk.is_under_way(self) -> Bool { not @moves.is_empty() and not @has_ended() }
 
 // Returns false if the try is over, so that there was no answer.
-pub fn Walk.offer(edit self, share: Share) -> Bool {
+pub fn Walk.offer(edit self, share: Share, is_kept: Bool = false) -> Bool {
   spec was = old @scene.journey
-  spec is_open = was.standing() == :bargaining
+  spec is_open = was.is_open(is_kept)
   spec is_refused = is_open and not was.holds_them(was.them() + 5 - share)
   spec is_last_leap = was.you() + share == was.gate() and was.them() + 5 - share == was.gate()
   spec does_count = is_open and is_last_leap and old @oil > 0
 
   // Lit or dark, the partner and the cloth are just as in any other crossing.
   claim result == is_open
-  claim identical(@scene, (old @scene).after_offer(share))
+  claim identical(@scene, (old @scene).after_offer(share, is_kept))
   claim @seed == old @seed and @leg == old @leg
   claim if not result { identical(self, old self) }
 
@@ -71,7 +71,7 @@ pub fn Walk.offer(edit self, share: Share) -> Bool {
   claim if not is_refused and not does_count { @oil == old @oil }
   claim @gates == old @gates + (if does_count { 1 } else { 0 })
 
-  if not @scene.offer(share) { return false }
+  if not @scene.offer(share, is_kept) { return false }
   @oil_before = @oil
   if @scene.event is :refused(_) {
     @moves.push(:refused(share))

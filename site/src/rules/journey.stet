@@ -37,9 +37,9 @@ pub spec fn Journey.answer_to(self, share: Share) -> Answer {
   partner.answer(@crossing.theirs, @them(), rest(share))
 }
 
-pub spec fn Journey.after_offer(self, share: Share) -> Journey {
+pub spec fn Journey.after_offer(self, share: Share, is_kept: Bool) -> Journey {
   var journey = self
-  _ = journey.offer(share)
+  _ = journey.offer(share, is_kept)
   journey
 }
 
@@ -112,9 +112,29 @@ pub fn Journey.standing(self) -> Standing {
   if has_hope { :bargaining } else { :stranded }
 }
 
+// Whether an offer gets an answer. One that `is_kept` is being made again from a save, which may be
+// from before counteroffers crossed anything out. So those crosses alone don't end its try.
+pub fn Journey.is_open(self, is_kept: Bool) -> Bool {
+  claim if not is_kept { result == (@standing() == :bargaining) }
+  claim if is_kept {
+    result
+      == (@standing() is :bargaining | :stranded and any share in 1..=4 {
+        step = @them() + 5 - share
+        @holds_you(@you() + share)
+          and (@holds_them(step) or (step < @gate() and not @felt.has(step)))
+      })
+  }
+
+  if @standing() != :stranded { return @standing() == :bargaining }
+  is_kept and shares.any(share => {
+    step = @them() + rest(share)
+    @holds_you(@you() + share) and step < @gate() and not @felt.has(step)
+  })
+}
+
 // Offers to take `share` and leave them the rest. Once a try is over, there's no answer.
-pub fn Journey.offer(edit self, share: Share) -> Answer? {
-  spec is_open = old @standing() == :bargaining
+pub fn Journey.offer(edit self, share: Share, is_kept: Bool = false) -> Answer? {
+  spec is_open = old @is_open(is_kept)
   spec they_would_land = (old @crossing).theirs.has(old @them() + 5 - share)
   claim (result is none) == not is_open
   claim (result is some(:clasp)) == (is_open and they_would_land)
@@ -173,7 +193,7 @@ pub fn Journey.offer(edit self, share: Share) -> Answer? {
   claim @refusals == old @refusals + (if result is some(:squeeze(_)) { 1 } else { 0 })
   claim @tries == old @tries
 
-  if @standing() != :bargaining { return none }
+  if not @is_open(is_kept) { return none }
 
   them = @them()
   answer = partner.answer(@crossing.theirs, them, rest(share))
@@ -184,9 +204,7 @@ pub fn Journey.offer(edit self, share: Share) -> Answer? {
       @refusals += 1
       if pulses is some(asked) {
         @felt.add(them + asked)
-        for step in partner.passed_over(@crossing.theirs, them, rest(share), asked) {
-          @passed_over.add(step)
-        }
+        @passed_over.extend(partner.passed_over(@crossing.theirs, them, rest(share), asked))
       }
     }
   }

@@ -43,13 +43,9 @@ expect answer(Set.of([7, 12]), 7, 4) == :squeeze(none)
 // The gaps that they pass over by asking for `asked` fingers in place of `given`. They ask for the
 // shorter of two leaps that are as close, so the longer may be footing, and is then left out.
 pub fn passed_over(footing: Set<Int>, at: Int, given: Share, asked: Share) -> List<Int> {
-  var gaps = List<Int>()
-  for share in 1..=4 {
-    is_as_close = (share - given).abs() <= (asked - given).abs()
-    if is_as_close and not footing.has(at + share) { gaps.push(at + share) }
-  }
-
-  gaps
+  reach = (asked - given).abs()
+  landings = [at + 1, at + 2, at + 3, at + 4]
+  landings.filter(step => (step - at - given).abs() <= reach and not footing.has(step))
 }
 
 expect passed_over(Set.of([7, 11]), 7, 1, 4) == [8, 9, 10]
