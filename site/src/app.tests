@@ -102,6 +102,17 @@ test "the gate gives a reckoning, and leads to the next crossing" {
   expect heading(tab) == ["The Greedy Wall", "0 of 4 leaps · try 1"]
 }
 
+test "a counteroffer's crosses strand you without another offer" {
+  set_time_limit(120s)
+  tab = open_game()
+  choose(tab, "Tea Sellers' Row")
+  offer(tab, [3, 4, 3])
+  expect tab.has_text(css("footer [role=status]"), "You feel 3 pulses.")
+  expect not tab.is_visible("Try again")
+  wait(1s)
+  expect are_at(tab, 7, 3) and tab.is_visible("Try again")
+}
+
 test "a leap into your own gap is a fall, and isn't recorded as a crossing" {
   tab = open_game()
   choose(tab, "Tea Sellers' Row")
@@ -120,6 +131,7 @@ test "an offer from the title begins the game, and the instructions open and clo
   expect tab.texts(css("h1")) == ["A Hand Under Cloth"] and says(tab, "They clasp your hand.")
   tab.click("How to play")
   expect tab.has_text(role(:dialog), "Reach the gate together")
+  expect tab.has_text(role(:dialog), "a red cross also goes on each other gap")
   tab.click("Close")
   expect tab.count(role(:dialog)) == 0
 }

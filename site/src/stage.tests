@@ -52,6 +52,76 @@ test "the cloth pulses once for each finger that they ask for, and their footing
   expect footing(tab) == [0, 2, 6] and pressed(tab) == [1, 2, 3, 4, 5, 6]
 }
 
+// The hands that are struck out, each of which has to tell a screen reader why.
+fn struck_out(tab: BrowserTab) -> List<Int> {
+  struck = [1, 2, 3, 4].filter(share => tab.count(css("#take-{share}.refused")) == 1)
+  expect struck == [1, 2, 3, 4].filter(share => outlook(tab, share).ends_with("They would fall."))
+  struck
+}
+
+fn outlook(tab: BrowserTab, share: Int) -> Text {
+  tab.attribute(hand(share), "aria-description") else ""
+}
+
+test "the offered landing is crossed out at once, and those passed over only at the last pulse" {
+  set_time_limit(120s)
+  tab = open_game()
+  tab.set_frame_rate(10)
+  tab.click(hand(1))
+
+  // The second pulse is at 646 ms.
+  wait(620ms)
+  expect gaps(tab) == [4] and struck_out(tab) == []
+  wait(500ms)
+  expect gaps(tab) == [3, 4] and footing(tab) == [0, 2] and struck_out(tab) == [1, 2]
+  expect outlook(tab, 4).ends_with("You haven't felt their landing.")
+
+  // The fourth is at 1,406 ms, and the crosses that were there already stay meanwhile.
+  offer(tab, [3])
+  tab.click(hand(4))
+  wait(1380ms)
+  expect gaps(tab) == [3, 4]
+  wait(500ms)
+  tab.press("r")
+  helpers.reload(tab)
+  wait(300ms)
+  expect helpers.heading(tab)[1] == "0 of 4 leaps · try 2" and helpers.are_at(tab, 0, 0)
+  expect gaps(tab) == [3, 4, 5] and footing(tab) == [0, 2, 6]
+}
+
+test "a refusal counts once, however many steps it crosses out" {
+  set_time_limit(120s)
+  tab = open_game()
+  offer(tab, [4])
+  wait(500ms)
+  expect gaps(tab) == [1] and footing(tab) == [0, 2]
+  offer(tab, [3, 4])
+  wait(1500ms)
+  expect gaps(tab) == [1, 3, 4, 5] and footing(tab) == [0, 2, 6] and struck_out(tab) == [2, 3, 4]
+  offer(tab, [1, 4, 2])
+  expect tab.is_visible("Both at the gate: 10 fingers each, 2 refusals, 1 try.")
+}
+
+test "one pulse crosses out the landings on both sides of the offered one" {
+  set_time_limit(120s)
+  tab = open_game()
+  helpers.choose(tab, "The Greedy Wall")
+  offer(tab, [3, 2])
+  wait(500ms)
+  expect gaps(tab) == [4, 5, 6] and footing(tab) == [0, 2, 3] and struck_out(tab) == [1, 2, 3]
+}
+
+test "a longer landing that's just as close isn't crossed out if it would hold them" {
+  set_time_limit(120s)
+  tab = open_game()
+  helpers.choose(tab, "The Water Troughs")
+  offer(tab, [2])
+  wait(500ms)
+  expect struck_out(tab) == [2] and outlook(tab, 1).ends_with("You haven't felt their landing.")
+  offer(tab, [1])
+  expect helpers.are_at(tab, 1, 4)
+}
+
 test "a leap blooms in ochre over your steps and in indigo over theirs, until a retry" {
   tab = open_game()
   offer(tab, [3])
@@ -453,6 +523,26 @@ test "the pool of light shrinks with the oil, and the path and the marks show in
   expect tops == [0, 2, 4, 6, 7, 9]
 }
 
+// This walk's partner has #..####..## for a path.
+test "on a walk, a refusal's crosses cost one drop, and a struck-out hand can still be offered" {
+  set_time_limit(180s)
+  tab = helpers.open_saved([("five-fingers-walk", `{"seed":1,"moves":[]}`)])
+  helpers.choose(tab, "The Lantern Walk")
+  for (share, drops) in [(4, 14), (3, 13)] {
+    offer(tab, [share])
+    wait(1s)
+    expect tab.has_text(css("footer [role=status]"), "You feel 3 pulses.")
+    expect gaps(tab) == [1, 2] and footing(tab) == [0, 3] and struck_out(tab) == [3, 4]
+    expect helpers.gauge(tab) == "Crossing 1, {drops} drops"
+  }
+
+  // The dark has new crosses too.
+  helpers.be_refused(tab, 1, times: 13)
+  helpers.press_each(tab, [1, 1])
+  wait(1s)
+  expect helpers.gauge(tab) == "Crossing 1, 0 drops" and gaps(tab) == [1, 2, 7, 8]
+}
+
 // Whether such a color shows between these heights, over a lantern that's held at this step.
 fn is_over_lantern(
   tab: BrowserTab,
@@ -500,6 +590,18 @@ fn steps_in_rows(tab: BrowserTab, heights: [F64], matches: fn(TestColor) -> Bool
     at = in_rows(step, height)
     matches(tab.color_at(css("canvas"), at.x, at.y))
   }))
+}
+
+test "the whole crossing shows the crosses that a counteroffer passed over" {
+  set_time_limit(120s)
+  tab = open_game()
+  tab.resize(390, 844, pixel_ratio: 2.0)
+  helpers.choose(tab, "The Last Lamp")
+  offer(tab, [3])
+  tab.press("v")
+  wait(1s)
+  expect steps_in_rows(tab, [288.0], is_indigo) == [0, 3]
+  expect steps_in_rows(tab, [288.0], pixel => pixel.r > pixel.g + 70) == [1, 2]
 }
 
 test "on an upright phone, the whole crossing is in rows that can be read and tapped" {

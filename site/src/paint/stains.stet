@@ -82,13 +82,17 @@ fn soaked_in(now: Instant, step: Int) -> F64 {
   if now.scene.before.feeling(step) != :unknown { return 1.0 }
 
   felt_at = match (now.scene.event, journey.feeling(step)) {
-    (:refused(_), :gap) => 0.0
-    (:refused(pulses), :footing) => pulse_time(pulses)
+    (:refused(_), :gap) if was_just_refused(now, step) => 0.0
+    (:refused(pulses), :gap | :footing) => pulse_time(pulses)
     (:leapt(_), :footing) if step == journey.them() => landing_time
     else => return 0.0
   }
 
   progress(now.age - felt_at, 0.0, 0.3)
+}
+
+fn was_just_refused(now: Instant, step: Int) -> Bool {
+  now.scene.moves.last() is some(:refused(share)) and step == now.scene.journey.them() + rest(share)
 }
 
 fn ledge(pen: Pen, spot: Point, soaked: F64, boldness: F64) {

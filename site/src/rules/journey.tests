@@ -46,16 +46,17 @@ fn cloth_after(theirs: Str, route: crossing.Route, offers: List<Share>) -> Text 
 
 test cloth_after {
   // All that's nearer to the offered landing is crossed out, on both sides, and nothing farther.
-  "#...#....##", [1, 2, 3, 4], [4] => "#...#?????#"
-  "#...#....##", [1, 2, 3, 4], [2] => "#?..#?????#"
-  "##...#..#.#", [4, 1, 2, 3], [1] => "##...?????#"
-  "##...#..#.#", [4, 1, 2, 3], [2] => "##...?????#"
-  "#.#..#..#.#", [3, 2, 2, 3], [4] => "#.#???????#"
+  "#...#....##", [1, 2, 3, 4], [4]                  => "#...#?????#"
+  "#...#....##", [1, 2, 3, 4], [2]                  => "#?..#?????#"
+  "##...#..#.#", [4, 1, 2, 3], [1]                  => "##...?????#"
+  "##...#..#.#", [4, 1, 2, 3], [2]                  => "##...?????#"
+  "#.#..#..#.#", [3, 2, 2, 3], [4]                  => "#.#???????#"
+  "####..#.##.#...#", [3, 1, 3, 4, 3, 1], [3, 4, 3] => "#?##..#????????#"
   // A longer leap that's just as close is crossed out if it's a gap, and left bare if it isn't.
-  "#.#..#..#.#", [3, 2, 2, 3], [2] => "#?#..?????#"
-  "#.#.##..#.#", [3, 2, 2, 3], [2] => "#?#.??????#"
-  "##...#..#.#", [4, 1, 2, 3], [3] => "##..??????#"
-  "##.#.#..#.#", [4, 1, 2, 3], [3] => "##.???????#"
+  "#.#..#..#.#", [3, 2, 2, 3], [2]                  => "#?#..?????#"
+  "#.#.##..#.#", [3, 2, 2, 3], [2]                  => "#?#.??????#"
+  "##...#..#.#", [4, 1, 2, 3], [3]                  => "##..??????#"
+  "##.#.#..#.#", [4, 1, 2, 3], [3]                  => "##.???????#"
 }
 
 // The ticket's rule, as marks on a plain list, except that no cross is put on footing.
