@@ -172,6 +172,12 @@ dialog h2 { font-size: 26px; font-weight: 400; }
   main > footer.low p, main > footer.walking p { line-height: 1.12; }
 }
 
+/* With the lantern out, a refusal's words take three lines, so the hands make room for them. */
+@media (width < 440px) {
+  main > footer.walking:has(.gauge.out) { grid-template-rows: auto 1fr minmax(82px, auto); }
+  .walking:has(.gauge.out) .offer svg { width: 34px; height: 34px; }
+}
+
 @media (width < 380px), (height < 520px) {
   main > footer.walking { grid-template-rows: auto 1fr minmax(82px, auto); padding-bottom: 6px; }
   main > footer.walking p { font-size: clamp(14px, 2.2vw, 18px); }

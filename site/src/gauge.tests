@@ -72,3 +72,16 @@ test "the gauge, the words and the buttons fit with 15 drops, with 1 and with no
   expect says(tab, "the walk ends")
   expect_to_fit_below_ground(tab)
 }
+
+test "on an upright phone with the lantern out, a refusal's words have room above and below" {
+  set_time_limit(120s)
+  tab = helpers.set_out()
+  helpers.be_refused(tab, 1, times: 15)
+  tab.resize(390, 844)
+  wait(300ms)
+  (button, hands) = (tab.bounding_box("New walk"), tab.bounding_box(css(".offers")))
+  told = tab.bounding_box(css(".told"))
+  expect says(tab, "they squeeze back")
+  expect told.y - (button.y + button.height) >= 8.0 and hands.y - (told.y + told.height) >= 8.0
+  expect button.y >= Frame { width: 390.0, height: 844.0 }.ground()
+}
