@@ -34,7 +34,7 @@ When they squeeze back, look at their four landings, from one to four steps ahea
 - A refusal counts once and burns one drop, however many steps it crosses out.
 - Play that was saved before this rule comes back with the same places, counts and oil, and gains its crosses. That holds even if it went on bargaining where those crosses now strand you.
 
-**An open question for the owner: ties.** The ticket crosses out every landing that's no farther, but they ask for the shorter of two that are as close, so the longer may be footing. In The Water Troughs, offer 2: they ask for step 2, and could also land on step 4. Every mark has to be true, so such a step is left unmarked. If the longer is a gap, it's crossed out as the ticket asks. So after a tie the cloth tells a little more than the pulses do, since a longer landing that's left bare must be footing. Should it be left bare either way? That would be a change to `partner.passed_over` and its claims.
+**An open question for the owner: ties.** The ticket crosses out every landing that's no farther, but they ask for the shorter of two that are as close, so the longer may be footing. In The Water Troughs, offer 2: they ask for step 2, and could also land on step 4. Every mark has to be true, so such a step is left unmarked. If the longer is a gap, it's crossed out as the ticket asks. So after a tie the cloth tells a little more than the pulses do, since a longer landing that's left bare must be footing. Should it be left bare either way? That would change `partner.passed_over`, and the claim on ties in `Journey.offer`.
 
 ## The Lantern Walk
 
@@ -79,13 +79,13 @@ These are claims in rules/, scene.stet, replay.stet, walk.stet, retrace.stet, be
 - **You jump only when both agree.** A clasp moves you by your share and them by the rest of five. A refusal moves nobody. Nothing else on the page moves anyone forward, and only the keys, the path and the four hands can make a new offer.
 - **Your partner is honest.** They refuse exactly when they would fall, and they never fall. Every refusal comes with a counteroffer, chosen as described above, and the scene has a pulse for each finger that they ask for.
 - **Every crossing can bring you both to the gate.** Whatever has happened so far, a retry and then the right offers do that.
-- **What you learn is true.** A step that's known as footing or as a gap is one. A clasp makes its landing known, a refusal its gap, and a counteroffer its footing.
-- **You learn nothing else.** A crossing begins with their path hidden between the start and the gate, and an answer shows no other step, until you've both arrived.
+- **What you learn is true.** A step that's known as footing or as a gap is one. A clasp makes its landing known, a refusal its gap, and a counteroffer its footing and each gap that it passes over.
+- **Nothing else is marked.** A crossing begins with their path hidden between the start and the gate. Until you've both arrived, an answer marks no other step, and so none but their next four. It never takes a mark away.
 - **A retry** puts you both at the start, on the same crossing, with all that you've felt. But once the last leap is agreed, even while it's in the air, a retry starts afresh, with a clean cloth and new counts, or on a walk does nothing. Only the keys and the buttons above and below the picture can retry, and only the list and "Next crossing" can open a named or night crossing.
 - **The counts are exact.** A crossing begins at try 1, with no refusals. Each refusal is counted once, and a retry adds a try if you had left the start. Nothing else changes them, short of starting afresh.
 - **You're stranded** exactly when you haven't fallen or arrived, and each of the four leaps is known to drop one of you. That's never while some leap could still land you both. If none can, it's by the time that you've offered each one that you could land.
 - **Coming back changes nothing.** After any offers and retries that leave a crossing under way, its recorded moves give back the very same scene: the places, the leaps, the cloth, the counts and the last answer. Getting those moves to and from the browser is only tested.
-- **No save can break a rule.** Whatever moves are read, you get a fresh crossing, or one that those very offers and retries, answered that way, leave under way. So your partner is on footing, and every mark is true.
+- **No save can break a rule.** Whatever moves are read, you get a fresh crossing, or one that those very offers and retries, answered that way, leave under way. They may go on where only a counteroffer's crosses strand you, as older saves do, but your own offers can't. So your partner is on footing, and every mark is true.
 - **A best result is one that you played.** It's recorded only when you've both arrived, under that crossing's number, with that journey's tries. Playing again never loses one or makes one worse. No result is under 1.
 - **A walk's oil is exact.** It begins at 15 and stays from 0 to 15. An offer, a retry and going on each change it just as the rules above say. It only rises as a gate counts, each gate counts once, and a lantern that's out stays out.
 - **A walk has the same partner and cloth,** lit or dark, so each of its crossings can be made. They have 4, 6, 8, 10 and then 12 leaps, and each begins fresh.
@@ -105,13 +105,14 @@ These are claims in rules/, scene.stet, replay.stet, walk.stet, retrace.stet, be
 
 - Retrying is instant, even in the air, and an offer in the air is ignored.
 - The shawl shows only what you've felt, with a pulse for each finger asked for, and shows their whole path at the gate. Tests read this from the canvas's pixels, along with the ochre and indigo of a leap, and its two puffs of dust.
+- The offered landing's cross comes at once, and a counteroffer's others at the last pulse. They strike out their hands, and a screen reader is told. Saves from before those crosses come back, which is tried with a model of the older game.
 - Walls and roofs are at just the steps that hold you, and the camera aims to show both travelers.
 - In the second to eighth crossings, always taking the most strands you. The first 32 night crossings can be made, and are seldom crossed by luck.
 - A crossing keeps its number, which its best result is saved by. Both paths are written out for the eight named crossings, and for night crossings 1 to 12, 100 and 1,000.
 - A result is saved as the last leap is agreed, and outlasts a retry, a reload and another tab's save. A bad entry among the saved results takes no other with it.
 - The rest of "What's kept": saving each move, where the page opens, the list, two tabs, damaged saves and a browser that's full. A browser has no lock on its storage, so two arrivals within a few milliseconds could still lose one result, and two moves on the walk one move.
 - The walk on the page: when "New walk" is offered, saving each move and each best, catching up, a damaged save and a browser that's full. Four drawn crossings are written out, since a kept walk depends on its seed.
-- The pool of light shrinks, a burning drop, a refill and the smoke are drawn, and your path and the marks show in the dark. The gauge fits from 320 by 320 up, and the status gives the drops and the crossing.
+- The pool of light shrinks, a burning drop, a refill and the smoke are drawn, and your path and the marks show in the dark. The gauge fits from 320 by 320 up, and the status gives the drops and the crossing. At 390 by 844, a refusal's words have room when the lantern is out.
 - On an upright phone, the whole crossing has each step in just one row, where its marks can be read and its steps tapped.
 - The words, the counts as they're shown, the keys, the pointer and the dotted leap. A double press on a dialog's button makes no offer on the path behind it.
 - Each answer changes the status that a screen reader is given. Nobody has tried it with one.

@@ -159,19 +159,19 @@ pub fn Journey.offer(edit self, share: Share, is_kept: Bool = false) -> Answer? 
   claim every step in old @passed_over { @passed_over.has(step) }
   claim identical(@crossing, old @crossing)
 
-  // Each other landing that's no farther from the offered one is crossed out, unless it's a longer
-  // leap that's just as close and would hold them.
+  // Each other landing that's as close to the offered one as theirs is crossed out, unless it's a
+  // longer leap that ties with theirs and would hold them.
   claim if result is some(:squeeze(some(pulses))) {
     every leap in 1..=4 {
       (off, asked_off) = ((leap - (5 - share)).abs(), (pulses - (5 - share)).abs())
-      is_sound_tie = off == asked_off and leap > pulses and @holds_them(@them() + leap)
-      if leap != pulses and off <= asked_off and not is_sound_tie {
+      is_tied_footing = off == asked_off and leap > pulses and @holds_them(@them() + leap)
+      if leap != pulses and off <= asked_off and not is_tied_footing {
         @feeling(@them() + leap) == :gap
       }
     }
   }
 
-  // A clasp teaches you of their landing. Short of the gate, no answer teaches anything more.
+  // A clasp teaches you of their landing. Short of the gate, no answer marks anything more.
   claim if result is some(:clasp) { @feeling(@them()) == :footing }
   claim every step: Int {
     is_offered = result is not none and step == old @them() + 5 - share
@@ -185,6 +185,14 @@ pub fn Journey.offer(edit self, share: Share, is_kept: Bool = false) -> Answer? 
       or is_passed_over
       or @standing() == :arrived
       or @feeling(step) == (old self).feeling(step)
+  }
+
+  // Whatever the rule for crosses, it shows nothing beyond their next four steps, and hides
+  // nothing.
+  claim every step: Int {
+    is_in_reach = old @them() < step <= old @them() + 4
+    is_new_mark = (old self).feeling(step) == :unknown and (is_in_reach or @standing() == :arrived)
+    is_new_mark or @feeling(step) == (old self).feeling(step)
   }
 
   claim if result is none { identical(self, old self) }
