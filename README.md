@@ -74,28 +74,29 @@ These must always hold:
 
 ## What's proved
 
-These are claims in rules/, scene.stet, replay.stet, walk.stet, retrace.stet, best.stet, kept.stet, game.stet and app.stet, and hold for every crossing and every series of offers.
+These are claims in rules/, scene.stet, replay.stet, walk.stet, retrace.stet, best.stet, kept.stet, game.stet and app.stet, and hold for every crossing and every series of offers. They're about the game as one tab holds it. Saving to the browser, reading back from it, and all that passes between tabs are only tested, and REVIEWS.md has the ways in which saved play can still be lost.
 
-- **You jump only when both agree.** A clasp moves you by your share and them by the rest of five. A refusal moves nobody. Nothing else on the page moves anyone forward, and only the keys, the path and the four hands can make a new offer.
+- **You jump only when both agree.** A clasp moves you by your share and them by the rest of five. A refusal moves nobody. Nothing else moves anyone forward, apart from taking up saved play, and only the keys, the path and the four hands can make a new offer.
 - **Your partner is honest.** They refuse exactly when they would fall, and they never fall. Every refusal comes with a counteroffer, chosen as described above, and the scene has a pulse for each finger that they ask for.
 - **Every crossing can bring you both to the gate.** Whatever has happened so far, a retry and then the right offers do that.
 - **What you learn is true.** A step that's known as footing or as a gap is one. A clasp makes its landing known, a refusal its gap, and a counteroffer its footing and each gap that it passes over.
 - **Nothing else is marked.** A crossing begins with their path hidden between the start and the gate. Until you've both arrived, an answer marks no other step, and so none but their next four. It never takes a mark away.
 - **A retry** puts you both at the start, on the same crossing, with all that you've felt. But once the last leap is agreed, even while it's in the air, a retry starts afresh, with a clean cloth and new counts, or on a walk does nothing. Only the keys and the buttons above and below the picture can retry, and only the list and "Next crossing" can open a named or night crossing.
 - **The counts are exact.** A crossing begins at try 1, with no refusals. Each refusal is counted once, and a retry adds a try if you had left the start. Nothing else changes them, short of starting afresh.
-- **You're stranded** exactly when you haven't fallen or arrived, and each of the four leaps is known to drop one of you. That's never while some leap could still land you both. If none can, it's by the time that you've offered each one that you could land.
-- **Coming back changes nothing.** After any offers and retries that leave a crossing under way, its recorded moves give back the very same scene: the places, the leaps, the cloth, the counts and the last answer. Getting those moves to and from the browser is only tested.
-- **No save can break a rule.** Whatever moves are read, you get a fresh crossing, or one that those very offers and retries, answered that way, leave under way. They may go on where only a counteroffer's crosses strand you, as older saves do, but your own offers can't. So your partner is on footing, and every mark is true.
-- **A best result is one that you played.** It's recorded only when you've both arrived, under that crossing's number, with that journey's tries. Playing again never loses one or makes one worse. No result is under 1.
+- **You're stranded** exactly when you haven't fallen or arrived, and each of the four leaps is known to drop one of you. You're never stranded while some leap could still land you both. If none can, you're stranded at the latest once you've offered each leap that you could land.
+- **Coming back changes nothing.** A crossing that's under way is kept as its moves. Making those again gives back the very same places, leaps, cloth, counts and last answer.
+- **No save can break a rule.** Whatever moves are read, you get either a fresh crossing or the one that playing those moves leaves under way. So your partner is on footing, and every mark is true. For the sake of older saves, saved moves may go on bargaining where only a counteroffer's crosses strand you. A new offer can't.
+- **A best result is one that you played.** It's recorded only when you've both arrived, for that crossing, with the tries that you took. Recording one never removes another or makes one worse. No result is under 1.
 - **A walk's oil is exact.** It begins at 15 and stays from 0 to 15. An offer, a retry and going on each change it just as the rules above say. It only rises as a gate counts, each gate counts once, and a lantern that's out stays out.
-- **A walk has the same partner and cloth,** lit or dark, so each of its crossings can be made. They have 4, 6, 8, 10 and then 12 leaps, and each begins fresh.
-- **A walk comes back the same.** Its recorded moves give back the very same walk, with its oil and gates, and moves that couldn't have been made give none. Saving them, and a tab's catching up, are only tested.
-- **Recording a walk** leaves the greater of your best and that walk's gates. Saving it is only tested.
+- **A walk has the same partner and cloth,** lit or dark, so each of its crossings can be made. Each begins fresh. The crossings that are drawn have 4, 6, 8, 10 and then 12 leaps, but that a walk gets them in that order is only tested.
+- **A walk comes back the same.** Making its moves again gives back the very same walk, with its oil and gates. Moves that couldn't have been made give no walk, with the same allowance for older saves.
+- **Recording a walk** leaves your best at the greater of what it was and that walk's gates.
 
 ### Where the proofs stop
 
-- They cover the scene or the walk that the page holds, and each of game.stet's ways to change it, except catching up. Another would need its own claim. Of opening a crossing, they say only that it's the right one, and fresh or under way, and of opening the walk, that it hasn't ended. That part rests on Stet's experimental model of a page.
-- They don't say that a key or a click passes on the right share, that a move or an arrival does get saved, that saving it keeps the browser's other results, or what's drawn and written from the scene. Those are only tested.
+- They cover each way that game.stet has of changing the open crossing or walk, except a tab's catching up. A new way would need its own claim. These claims rest on Stet's experimental model of a page.
+- They say that a crossing opens fresh or under way, and that a walk opens before its end. That it's the one you left, with the same oil, is only tested.
+- They don't say that a key or a click passes on the right share, that each gate's result does get recorded, or what's drawn and written from the scene. Those are only tested.
 - They can't tell a possible result or series of moves that was written by hand from one that you played.
 - They keep the page from reading the partner's path, but a new function in rules/ could still give it out.
 - They're about calls that return. That laying a crossing and playing it never panic, and that drawing a walk's crossing ends, are only tested, with generated numbers and moves.
