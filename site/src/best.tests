@@ -1,5 +1,6 @@
 import test_tabs
-import ./helpers { cross, noted, press_each, reload, set_out }
+import ./helpers { choose, cross, noted, open_saved, press_each, reload, set_out }
+import ./kept
 
 with test_tabs
 
@@ -31,4 +32,26 @@ test "a best that couldn't be saved is saved by the next move, once there's room
   tab.press("enter")
   reload(tab)
   expect noted(tab) == ["The Lantern Walk best 1 gate · under way"]
+}
+
+test "a best is saved once there's room, though another tab saved after this one couldn't" {
+  set_time_limit(180s)
+  first = open_saved([(kept.walk_key, `{"seed":5,"moves":[]}`)])
+  first.resize(400, 400)
+  choose(first, "The Lantern Walk")
+  first.set_storage_full(true)
+  press_each(first, [3, 4, 2, 1])
+  first.click("Dismiss")
+  first.set_storage_full(false)
+
+  second = open_saved([(kept.walk_key, `{"seed":5,"moves":[]}`)])
+  second.resize(400, 400)
+  choose(second, "The Lantern Walk")
+  press_each(second, [3, 4, 2, 1])
+  second.close()
+
+  first.click("Next crossing")
+  press_each(first, [3, 1, 3, 4, 2, 2])
+  reload(first)
+  expect noted(first) == ["The Lantern Walk best 2 gates · under way"]
 }

@@ -1,5 +1,5 @@
 import test_tabs { css, open_blank_tab, wait }
-import ./helpers { are_at, choose, hand, heading, noted, offer, open_game, open_saved }
+import ./helpers { are_at, choose, hand, heading, noted, offer, open_game, open_saved, press_each }
 
 with test_tabs
 
@@ -121,4 +121,32 @@ test "whatever is saved in place of one result, just the possible results are li
     "Tea Sellers' Row crossed in 4 tries",
     "The Water Troughs crossed in 2 tries",
   ]
+}
+
+test "results are saved once there's room, though another tab saved after this one couldn't" {
+  set_time_limit(180s)
+  first = open_game()
+  first.resize(400, 400)
+  first.set_storage_full(true)
+  press_each(first, [3, 1, 4, 2])
+  first.click("Dismiss")
+  first.set_storage_full(false)
+
+  is_same_crossing = each(false, true)
+  second = open_game()
+  second.resize(400, 400)
+  if not is_same_crossing { choose(second, "The Greedy Wall") }
+  press_each(second, if is_same_crossing { [3, 1, 4, 2] } else { [2, 1, 3, 4] })
+  second.close()
+  if is_same_crossing {
+    choose(first, "The Greedy Wall")
+    press_each(first, [2, 1, 3, 4])
+  }
+
+  both: List<Text> = ["A Hand Under Cloth crossed in 1 try", "The Greedy Wall crossed in 1 try"]
+  expect noted(first) == both
+  choose(first, "Tea Sellers' Row")
+  press_each(first, [3, 1, 3, 4, 3, 1])
+  helpers.reload(first)
+  expect noted(first) == both + ["Tea Sellers' Row crossed in 1 try"]
 }
