@@ -1,9 +1,12 @@
-// The Lantern Walk, as it's played on the page.
-import test_tabs { css, wait }
+// The Lantern Walk and the best results, as they're played on the page.
+import json
+import random
+import test_tabs { BrowserTab, css, wait }
 import ./helpers {
   are_at, be_refused, choose, cross, gauge, hand, heading, noted, open_game, set_out, press_each,
   reload, says,
 }
+import ./rules/drawn
 
 with test_tabs
 
@@ -261,4 +264,85 @@ test "an older walk that went on bargaining past the new crosses keeps its oil a
   be_refused(tab, 2)
   reload(tab)
   expect gauge(tab) == "Crossing 2, 12 drops"
+}
+
+// The fewest tries at each of the first three crossings, and the most gates in a walk.
+data Bests { tries: List<Int?> = [none, none, none], gates: Int = 0 }
+
+fn better_of(ours: Bests, theirs: Bests) -> Bests {
+  Bests {
+    tries: List.filled_by(3, i => [ours.tries[i], theirs.tries[i]].filter_map(it => it).min()),
+    gates: max(ours.gates, theirs.gates),
+  }
+}
+
+fn expect_listed(tab: BrowserTab, bests: Bests) {
+  var rows = List<Text>()
+  if bests.gates > 0 {
+    rows.push("The Lantern Walk best {bests.gates.with_noun("gate", "gates")}")
+  }
+
+  for index, best in bests.tries {
+    tries = best else continue
+    rows.push("{market.name(index + 1)} crossed in {tries.with_noun("try", "tries")}")
+  }
+
+  found = noted(tab).map(row => row.replace(" · under way", ""))
+  expect found.filter(row => not row.ends_with("under way")) == rows
+}
+
+// These two take up a save that's one leap from a gate, since playing it all would be slow.
+fn reach_gate(tab: BrowserTab, number: Number, tries: Int) -> Bests {
+  route = market.crossing_at(number).route
+  var moves = List<scene.Move>()
+  for _ in 1..tries { moves.extend([:agreed(route[0]), :retried]) }
+  for share in route[..route.size - 1] { moves.push(:agreed(share)) }
+  tab.store(:local, "{kept.key_prefix}{number}", `{"moves":` + json.encode(moves) + "}")
+  choose(tab, market.name(number))
+  tab.press("{route[route.size - 1]}")
+  Bests { tries: List.filled_by(3, i => if i + 1 == number { some(tries) } else { none }) }
+}
+
+fn count_gates(tab: BrowserTab, seed: Int, gates: Int) -> Bests {
+  var moves = List<walk.WalkMove>()
+  for leg in 1..=gates {
+    if leg > 1 { moves.push(:went_on) }
+    for share in drawn.crossing_from(seed, leg).route { moves.push(:agreed(share)) }
+  }
+
+  some(:agreed(last)) = moves.pop() else panic("a crossing ends with a leap")
+  tab.store(:local, kept.walk_key, `{"seed":` + "{seed}" + `,"moves":` + json.encode(moves) + "}")
+  choose(tab, "The Lantern Walk")
+  tab.press("{last}")
+  Bests { gates }
+}
+
+// Later gates tend to be better ones, so that there's still something to lose.
+test "whatever failed before, a gate saves all of its tab's bests, and each tab lists the better" {
+  set_time_limit(300s)
+  var rng = random.new(each(0..4))
+  tabs = [open_game(), open_game()]
+  for tab in tabs { tab.resize(400, 400) }
+  var in_browser = Bests {}, reached = [Bests {}, Bests {}]
+  for turn in 0..12 {
+    player = rng.below(2)
+    is_full = rng.chance(0.4)
+    for tab in tabs { tab.set_storage_full(is_full) }
+    latest = if rng.chance(0.4) {
+      count_gates(tabs[player], turn, 1 + turn / 3 + rng.below(2))
+    } else {
+      reach_gate(tabs[player], 1 + rng.below(3), 12 - turn + rng.below(4))
+    }
+
+    reached[player] = better_of(reached[player], latest)
+    if not is_full { in_browser = better_of(in_browser, reached[player]) }
+    wait(300ms)
+    for index, tab in tabs {
+      while tab.is_visible("Dismiss") { tab.click("Dismiss") }
+      expect_listed(tab, better_of(in_browser, reached[index]))
+    }
+  }
+
+  reload(tabs[0])
+  expect_listed(tabs[0], in_browser)
 }
