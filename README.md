@@ -62,13 +62,13 @@ The ticket left these open:
 - The page opens on the crossing where you last made an offer, if that's still under way, and otherwise on the first uncrossed one. An offer that gets no answer doesn't count. A retry from the title begins the game, so that you see what it cost.
 - Two tabs keep each other's results, and each other's play on different crossings. On the same crossing, the tab that moved last wins. The other goes on showing its own play, until you reload it or choose that crossing again. Otherwise, choosing the crossing that's open changes nothing, even at the gate.
 - A kept crossing that can't be read, or that would break a rule of the game, starts afresh. A result under 1 counts as none. Neither takes anything else with it, so the list has every crossing that has a result or is under way.
-- If the browser won't save, the game still plays, and keeps your crossings until the page is closed or reloaded.
+- If the browser won't save, the game still plays, and keeps your crossings until the page is closed or reloaded. Once there's room, that tab's next gate saves each result and best walk that it couldn't save before, and a move on the walk saves the best walk too. Other tabs' results stay and are listed meanwhile, and the better of two stands.
 
 These must always hold:
 
 - Leaving a crossing that's under way and coming back changes nothing: every later offer and retry goes exactly as if you had stayed.
 - Whatever the browser has saved, the page opens, your partner never stands on a gap, and every mark on the cloth is true.
-- No best result that you played is ever lost or made worse, and your best walk is one that you played.
+- While the browser can save, no result or best walk that you reach is lost or made worse, whatever failed before. Two tabs that arrive within milliseconds are the one exception. Your best walk is one that you played.
 - The oil is exact. It stays from 0 to 15 and changes only as above. A gate counts once at most, and no retry, reload or other tab gives a drop back.
 - Every crossing of every walk can bring you both to the gate, lit or dark, with the same honest partner and true cloth.
 
@@ -91,6 +91,7 @@ These are claims in rules/, scene.stet, replay.stet, walk.stet, retrace.stet, be
 - **A walk has the same partner and cloth,** lit or dark, so each of its crossings can be made. Each begins fresh. The crossings that are drawn have 4, 6, 8, 10 and then 12 leaps, but that a walk gets them in that order is only tested.
 - **A walk comes back the same.** Making its moves again gives back the very same walk, with its oil and gates. Moves that couldn't have been made give no walk, with the same allowance for older saves.
 - **Recording a walk** leaves your best at the greater of what it was and that walk's gates.
+- **Putting two tabs' bests together** keeps every result and the better of two, and makes none up. The same goes for the best walk. That a tab does this when it should is only tested.
 
 ### Where the proofs stop
 
@@ -110,7 +111,7 @@ These are claims in rules/, scene.stet, replay.stet, walk.stet, retrace.stet, be
 - Walls and roofs are at just the steps that hold you, and the camera aims to show both travelers.
 - In the second to eighth crossings, always taking the most strands you. The first 32 night crossings can be made, and are seldom crossed by luck.
 - A crossing keeps its number, which its best result is saved by. Both paths are written out for the eight named crossings, and for night crossings 1 to 12, 100 and 1,000.
-- A result is saved as the last leap is agreed, and outlasts a retry, a reload and another tab's save. A bad entry among the saved results takes no other with it.
+- A result is saved as the last leap is agreed, and outlasts a retry, a reload and another tab's save. A bad entry among the saved results takes no other with it. Two tabs' results and best walks are compared with a model, while the storage fills and empties at random.
 - The rest of "What's kept": saving each move, where the page opens, the list, two tabs, damaged saves and a browser that's full. A browser has no lock on its storage, so two arrivals within a few milliseconds could still lose one result, and two moves on the walk one move.
 - The walk on the page: when "New walk" is offered, saving each move and each best, catching up, a damaged save and a browser that's full. Four drawn crossings are written out, since a kept walk depends on its seed.
 - The pool of light shrinks, a burning drop, a refill and the smoke are drawn, and your path and the marks show in the dark. The gauge fits from 320 by 320 up, and the status gives the drops and the crossing. At 390 by 844, a refusal's words have room when the lantern is out.

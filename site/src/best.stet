@@ -21,3 +21,10 @@ pub fn BestWalk.record(edit self, walked: Walk) {
 
   @gates = max(@gates, walked.gates)
 }
+
+pub fn BestWalk.merged(self, other: BestWalk) -> BestWalk {
+  claim result.gates >= @gates and result.gates >= other.gates
+  claim result.gates == @gates or result.gates == other.gates
+
+  if other.gates > @gates { other } else { self }
+}

@@ -55,3 +55,33 @@ test "a best is saved once there's room, though another tab saved after this one
   reload(first)
   expect noted(first) == ["The Lantern Walk best 2 gates · under way"]
 }
+
+test "saving what was refused keeps another tab's bests, even if this one hasn't heard of them" {
+  set_time_limit(180s)
+  tab = set_out()
+  tab.set_storage_full(true)
+  cross(tab, 1)
+  choose(tab, "A Hand Under Cloth")
+  press_each(tab, [3, 1, 4, 2])
+  tab.set_storage_full(false)
+  tab.store(:local, key, `{"gates":4}`, is_heard: false)
+  tab.store(:local, "five-fingers", `{"best_tries":[[1,5],[3,2]]}`, is_heard: false)
+  choose(tab, "The Greedy Wall")
+  press_each(tab, [2, 1, 3, 4])
+  expect tab.stored(:local, key) == some(`{"gates":4}`)
+  expect tab.stored(:local, "five-fingers") == some(`{"best_tries":[[1,1],[3,2],[2,1]]}`)
+}
+
+test "a walk's gate saves a result that was refused, and a crossing's gate saves such a best" {
+  set_time_limit(180s)
+  tab = set_out()
+  is_walk_first = each(true, false)
+  for is_walk in [is_walk_first, not is_walk_first] {
+    tab.set_storage_full(is_walk == is_walk_first)
+    choose(tab, if is_walk { "The Lantern Walk" } else { "A Hand Under Cloth" })
+    press_each(tab, if is_walk { [2, 4, 3, 1] } else { [3, 1, 4, 2] })
+  }
+
+  expect tab.stored(:local, key) == some(`{"gates":1}`)
+  expect tab.stored(:local, "five-fingers") == some(`{"best_tries":[[1,1]]}`)
+}

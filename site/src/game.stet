@@ -12,11 +12,15 @@ import ./rules/market { Number }
 import ./scene { Scene }
 import ./walk { Walk }
 
+// A slot whose save has failed keeps this tab's value, and stops taking other tabs'. So each has a
+// twin that never saves, and always has what's in the browser.
 live saved = storage.slot("five-fingers", Ledger(), from_text: ledger.from_text)
-pub live records = @saved.value
+live stored = storage.slot("five-fingers", Ledger(), from_text: ledger.from_text)
+pub live records = @stored.value.merged(@saved.value)
 
 live saved_best = storage.slot("five-fingers-best-walk", BestWalk())
-pub live best_walk = @saved_best.value
+live stored_best = storage.slot("five-fingers-best-walk", BestWalk())
+pub live best_walk = @stored_best.value.merged(@saved_best.value)
 
 // The crossing where an offer was last answered, in any tab. It's none if that was on the walk.
 live last_offer = storage.slot<Number?>("five-fingers-last-offer", none, shows_notice: false)
@@ -133,9 +137,8 @@ pub fn save_move() {
 pub fn save_walk() {
   walked = copy @current_walk else return
   kept.put_walk(walked)
-  if walked.gates > @best_walk.gates or @saved_best.has_failed {
-    @saved_best.change(it => it.record(walked))
-  }
+  save_refused_best()
+  if walked.gates > @best_walk.gates { @saved_best.change(it => it.record(walked)) }
 }
 
 pub fn save_offer() {
@@ -147,7 +150,21 @@ pub fn save_offer() {
 
 fn record_if_arrived() {
   played = copy @current
-  :numbered(number) = played.place else return
   if played.journey.standing() != :arrived { return }
-  @saved.change(it => it.record(number, played.journey))
+  save_refused_results()
+  if played.place is :numbered(number) { @saved.change(it => it.record(number, played.journey)) }
+  save_refused_best()
+}
+
+// After a failed save and another tab's, `change` would go on failing, so these two use `set`.
+fn save_refused_results() {
+  if not @saved.has_failed { return }
+  @stored.read_again()
+  @saved.set(@records)
+}
+
+fn save_refused_best() {
+  if not @saved_best.has_failed { return }
+  @stored_best.read_again()
+  @saved_best.set(@best_walk)
 }

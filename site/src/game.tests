@@ -322,7 +322,11 @@ test "whatever failed before, a gate saves all of its tab's bests, and each tab 
   set_time_limit(300s)
   var rng = random.new(each(0..4))
   tabs = [open_game(), open_game()]
-  for tab in tabs { tab.resize(400, 400) }
+  for tab in tabs {
+    tab.resize(400, 400)
+    tab.set_frame_rate(1)
+  }
+
   var in_browser = Bests {}, reached = [Bests {}, Bests {}]
   for turn in 0..12 {
     player = rng.below(2)

@@ -64,6 +64,30 @@ pub fn Ledger.record(edit self, number: Number, journey: Journey) {
   @best_tries[number] = min(journey.tries, @best_tries.get(number) else journey.tries)
 }
 
+// The results of both, with the better of two on one crossing.
+pub fn Ledger.merged(self, other: Ledger) -> Ledger {
+  // Neither loses a result, or has one made worse.
+  claim every crossed, best in @best_tries {
+    result.best_tries.get(crossed) is some(now) and now <= best
+  }
+
+  claim every crossed, best in other.best_tries {
+    result.best_tries.get(crossed) is some(now) and now <= best
+  }
+
+  // No result is made up.
+  claim every crossed, best in result.best_tries {
+    @best_tries.get(crossed) == some(best) or other.best_tries.get(crossed) == some(best)
+  }
+
+  var best_tries = @best_tries
+  for number, tries in other.best_tries {
+    best_tries[number] = min(tries, best_tries.get(number) else tries)
+  }
+
+  Ledger { best_tries }
+}
+
 pub fn Ledger.first_uncrossed(self, from: Number = 1) -> Number {
   claim result >= from and not @best_tries.has(result)
   claim every earlier in from..result { @best_tries.has(earlier) }
