@@ -6,7 +6,7 @@ It's a web page that draws on a 2D canvas, written in Stet. Stet's pages are exp
 
     stet run --watch    # serves it, and needs Node 22.15 or later
     stet prove          # proves the rules
-    stet test           # runs the tests, which need Chromium
+    stet test --scripts # runs the tests, which need Chromium, and the scripts, which need Python 3
 
 ## Playing
 
@@ -108,6 +108,7 @@ These are claims in rules/, scene.stet, replay.stet, walk.stet, retrace.stet, be
 - Retrying is instant, even in the air, and an offer in the air is ignored.
 - The shawl shows only what you've felt, with a pulse for each finger asked for, and shows their whole path at the gate. Tests read this from the canvas's pixels, along with the ochre and indigo of a leap, and its two puffs of dust.
 - The offered landing's cross comes at once, and a counteroffer's others at the last pulse. They strike out their hands, and a screen reader is told. Saves from before those crosses come back, which is tried with a model of the older game.
+- When the browser's graphics restart, the whole picture comes back by itself, and no move is counted or played out again. A script restarts them, and compares every pixel in each view, lit and dark.
 - Walls and roofs are at just the steps that hold you, and the camera aims to show both travelers.
 - In the second to eighth crossings, always taking the most strands you. The first 32 night crossings can be made, and are seldom crossed by luck.
 - A crossing keeps its number, which its best result is saved by. Both paths are written out for the eight named crossings, and for night crossings 1 to 12, 100 and 1,000.
@@ -124,6 +125,6 @@ The rest of the painting was checked by eye. The order of the sounds is tested, 
 
 ## The code
 
-In site/src/, rules/ has the game with no page in it. scene.stet adds the latest event and the moves so far, kept.stet saves those moves, and replay.stet makes a scene from them again. walk.stet chains scenes and burns the oil, and retrace.stet makes a walk again from its moves. game.stet holds the scene or the walk, and the best results, play.stet adds the timing and the sound, and stage.stet runs the canvas, which paint/ draws on. The views begin in app.stet.
+In site/src/, rules/ has the game with no page in it. scene.stet adds the latest event and the moves so far, kept.stet saves those moves, and replay.stet makes a scene from them again. walk.stet chains scenes and burns the oil, and retrace.stet makes a walk again from its moves. game.stet holds the scene or the walk, and the best results, play.stet adds the timing and the sound, and stage.stet runs the canvas, which paint/ draws on. The views begin in app.stet. The scripts in test/ drive the built page through DevTools, for what a page test can't bring about.
 
 The page uses Stet's look, icons, dialog, tooltips, shortcuts and extra/gestures. It leaves out extra/zoomable, since the game's own camera has to follow the travelers and repaint the canvas.

@@ -13,7 +13,7 @@ ACCELERATED = [
 
 
 @contextlib.contextmanager
-def open_still_game(saves={}, size=(640, 560), flags=[]):
+def open_still_game(saves={}, size=(440, 400), flags=[]):
     """Nothing drifts with reduced motion, so two pictures of one scene are the very same."""
     with open_browser(*flags) as tab:
         tab.resize(*size)
@@ -64,7 +64,7 @@ with open_still_game(flags=ACCELERATED) as tab:
 # Whatever is painted once and kept has to come back, so each of these compares every pixel.
 first_leaps = [{"agreed": 3}, {"agreed": 4}]
 for light, moves, size in [
-    ("lit", [{"agreed": 3}, "retried"] + first_leaps, (640, 560)),
+    ("lit", [{"agreed": 3}, "retried"] + first_leaps, (440, 400)),
     ("dark and upright", [{"refused": 4}] * 15 + first_leaps, (390, 844)),
 ]:
     with open_still_game({"five-fingers-walk": {"seed": 5, "moves": moves}}, size) as tab:
@@ -77,8 +77,8 @@ with open_still_game() as tab:
     tab.offer(3)
 
     def paint_anew():
-        for width in [600, 640]:
-            tab.resize(width, 560)
+        for width in [400, 440]:
+            tab.resize(width, 400)
             tab.run("new Promise(requestAnimationFrame)")
 
     expect_picture_back(tab, "resized while the graphics were gone", meanwhile=paint_anew)

@@ -19,6 +19,9 @@ var last_rows = List<Camera>()
 var pointers = Pointers()
 var taps = Taps()
 
+// A browser whose graphics restart gives each canvas back blank, even those that are off the page.
+var have_graphics_restarted = false
+
 // The share under the pointer as it was last lifted, unless that ended a drag or a double tap.
 var tapped: Share? = none
 
@@ -33,6 +36,7 @@ fn prefers_stillness() -> Bool { Window.matches_media("(prefers-reduced-motion: 
 
 fn animate(canvas: HTMLCanvasElement) {
   pen = canvas.get_context("2d") else return
+  canvas.on_contextrestored(_ => @have_graphics_restarted = true)
   fit_to_window(canvas)
   loop { await paint_crossing(pen) }
 }
@@ -50,6 +54,11 @@ fn paint_crossing(pen: CanvasRenderingContext2D) {
   var last_frame = Clock.monotonic(), leaps_drawn = 0
   while painter.place == game.current.place {
     now = this_instant()
+    if @have_graphics_restarted {
+      @have_graphics_restarted = false
+      painter.repaint(now)
+    }
+
     if painter.frame != window_frame() or @sharpness != screen_sharpness() {
       fit_to_window(pen.canvas)
       painter.resize(@frame, now)

@@ -125,7 +125,8 @@ class Tab:
         return self.run(f"document.querySelector({selector!r})?.textContent")
 
     def screenshot(self):
-        return base64.b64decode(self.send("Page.captureScreenshot")["data"])
+        answer = self.send("Page.captureScreenshot", optimizeForSpeed=True)
+        return base64.b64decode(answer["data"])
 
 
 def expect_soon(is_so, what):

@@ -55,6 +55,11 @@ pub fn Painter.resize(edit self, frame: Frame, now: Instant) {
   @camera = @wanted_camera(now)
 }
 
+// Paints every sheet afresh, and leaves the camera where it is.
+pub fn Painter.repaint(edit self, now: Instant) {
+  self = Painter { ..Painter(@frame, @place, now.scene.journey), camera: @camera }
+}
+
 fn height_seed(place: Place) -> Int {
   match place {
     :numbered(number) => number
