@@ -4,8 +4,8 @@ import time
 
 from support.chromium import open_browser
 
-# In this window, that's the step numbered 4 at the start of this walk, where 4 is refused.
-WINDOW, STEP = (640, 560), (293, 271)
+# In this window, these are the two places that offer 4, which is refused at this walk's start.
+WINDOW, STEP, HAND = (640, 560), (293, 271), (553, 500)
 WALK = {"five-fingers-walk": {"seed": 5, "moves": []}}
 
 
@@ -18,12 +18,12 @@ def set_out(tab):
     time.sleep(1)
 
 
-def click(tab, place, count):
+def click(tab, place, count, at=None):
     """`count` is how many clicks in a row the browser takes this to be."""
     for kind in ["mousePressed", "mouseReleased"]:
         tab.send(
-            "Input.dispatchMouseEvent",
-            type=kind, x=place[0], y=place[1], button="left", clickCount=count,
+            "Input.dispatchMouseEvent", type=kind, x=place[0], y=place[1], button="left",
+            clickCount=count, timestamp=at or time.time(),
         )
 
 
@@ -41,3 +41,21 @@ with open_browser() as tab:
     time.sleep(2)
     click(tab, STEP, 1)
     assert drops(tab) == 13, f"A later click left {drops(tab)} drops."
+
+    # People set their own pace for a double click, so no gap is too long for one.
+    wrong = []
+    for name, place in [("step", STEP), ("hand", HAND)]:
+        set_out(tab)
+        for gap, count, offers in [
+            (0.05, 2, 1), (0.25, 2, 1), (0.5, 2, 1), (1.5, 2, 1), (0.5, 1, 2),
+        ]:
+            before, began = drops(tab), time.time()
+            click(tab, place, 1, began)
+            time.sleep(gap)
+            click(tab, place, count, began + gap)
+            time.sleep(1)
+            made = before - drops(tab)
+            if made != offers:
+                wrong.append(f"two clicks {gap} s apart on a {name} made {made} offers")
+
+    assert not wrong, wrong

@@ -299,6 +299,15 @@ test "a double click on a numbered step is one offer" {
   expect tab.is_visible("Both at the gate: 10 fingers each, 1 refusal, 1 try.")
 }
 
+test "a quick double tap on a numbered step is one offer, and two slow taps are two" {
+  (gap, refusals) = each((100ms, 1), (1s, 2))
+  tab = open_game()
+  press_picture(tab, :finger, 558.0, 457.0)
+  wait(gap)
+  press_picture(tab, :finger, 558.0, 457.0)
+  expect tab.has_text(css("footer [role=status]"), "Refusal {refusals}.")
+}
+
 // A browser's menu opens as the button goes down, and the page never hears that it was let go.
 fn open_browser_menu(tab: BrowserTab) {
   tab.pointer_down()
