@@ -10,7 +10,7 @@ It's a web page that draws on a 2D canvas, written in Stet. Stet's pages are exp
 
 ## Playing
 
-Choose one of the four hands, click a numbered step, or press 1 to 4. The arrow keys aim, and Enter then offers. The dotted leap is the one under the pointer, or else the one that Enter would offer. R goes back to the start. V shows the whole crossing, in rows with numbered steps if the window is tall enough to gain by that, and a drag looks along it.
+Choose one of the four hands, click a numbered step, or press 1 to 4. Whatever the browser counts as a double click is one offer, and so is a quick double tap. The arrow keys aim, and Enter then offers. The dotted leap is the one under the pointer, or else the one that Enter would offer. R goes back to the start. V shows the whole crossing, in rows with numbered steps if the window is tall enough to gain by that, and a drag looks along it.
 
 On the shawl, the handprint is where your partner stands, an indigo stain is footing that you've felt, and a red cross is a gap. A refusal's words say that yours is the rest of the five, but never the number. The browser keeps your fewest tries at each crossing, and each crossing that's under way.
 
@@ -117,7 +117,7 @@ These are claims in rules/, scene.stet, replay.stet, walk.stet, retrace.stet, be
 - The walk on the page: when "New walk" is offered, saving each move and each best, catching up, a damaged save and a browser that's full. Four drawn crossings are written out, since a kept walk depends on its seed.
 - The pool of light shrinks, a burning drop, a refill and the smoke are drawn, and your path and the marks show in the dark. The gauge fits from 320 by 320 up, and the status gives the drops and the crossing. At 390 by 844, a refusal's words have room when the lantern is out.
 - On an upright phone, the whole crossing has each step in just one row, where its marks can be read and its steps tapped.
-- The words, the counts as they're shown, the keys, the pointer and the dotted leap. A double press on a dialog's button makes no offer on the path behind it.
+- The words, the counts as they're shown, the keys, the pointer and the dotted leap. A double click at any pace is one offer, on a step as on a hand. A double press on a dialog's button makes no offer on the path behind it.
 - Each answer changes the status that a screen reader is given. Nobody has tried it with one.
 - The words and buttons fit windows from 320 by 320 up. The heading ends above the shawl, though its shading may reach the top row's hem when the crossing is in rows.
 

@@ -124,9 +124,10 @@ fn lift_pointer(event: PointerEvent) {
 }
 
 // An offer waits for the click, since Stet drops one that ends a double press on something else,
-// such as a dialog that has just closed.
-fn click_path() {
-  if @tapped is some(share) { play.offer(share) }
+// such as a dialog that has just closed. And only a click says whether the browser counts it as a
+// double one, which may be slower than a double tap.
+fn click_path(event: PointerEvent) {
+  if @tapped is some(share) and event.click_count != 2 { play.offer(share) }
 }
 
 // The browser's menu takes a mouse button's release, which would leave a drag going on.
@@ -135,7 +136,7 @@ fn release_for_menu(event: PointerEvent) {
 }
 
 pub view Stage() {
-  <div role="presentation" on.click={click_path()}>
+  <div role="presentation" on.click={click_path(event)}>
     <canvas
       role="img"
       aria-label={words.places(play.settled)}
