@@ -122,6 +122,43 @@ test "a longer landing that's just as close isn't crossed out if it would hold t
   expect helpers.are_at(tab, 1, 4)
 }
 
+test "a tie leaves a longer gap bare too, but keeps a cross that another answer has put there" {
+  set_time_limit(120s)
+  tab = open_game()
+  for (share, crosses, struck) in [
+    (2, [3][..], [2][..]),
+    (1, [3, 4], [1, 2]),
+    (2, [3, 4], [1, 2]),
+  ] {
+    offer(tab, [share])
+    wait(500ms)
+    expect tab.has_text(css("footer [role=status]"), "You feel 2 pulses.")
+    expect footing(tab) == [0, 2] and gaps(tab) == crosses and struck_out(tab) == struck
+  }
+}
+
+test "a tie's longer landing doesn't strand you, in new play or in a save from when it did" {
+  set_time_limit(120s)
+  is_saved = each(false, true)
+  moves = if is_saved { `{"agreed":3},{"refused":3},{"agreed":4}` } else { "" }
+  tab = helpers.open_saved([("five-fingers-under-way/2", `{"moves":[` + moves + "]}")])
+  helpers.choose(tab, "The Greedy Wall")
+  if not is_saved {
+    offer(tab, [3, 3])
+    expect tab.has_text(css("footer [role=status]"), "You feel 1 pulse.")
+    expect footing(tab) == [0, 2, 3] and gaps(tab) == [4]
+    offer(tab, [4])
+  }
+
+  wait(3s)
+  expect helpers.are_at(tab, 7, 3) and helpers.heading(tab)[1] == "2 of 4 leaps · try 1"
+  expect footing(tab) == [0, 2, 3] and gaps(tab) == [4] and not tab.is_visible("Try again")
+  offer(tab, [3])
+  wait(2s)
+  expect tab.has_text(css("footer [role=status]"), "Refusal 2. You feel 4 pulses.")
+  expect footing(tab) == [0, 2, 3, 7] and gaps(tab) == [4, 5, 6] and tab.is_visible("Try again")
+}
+
 test "a leap blooms in ochre over your steps and in indigo over theirs, until a retry" {
   tab = open_game()
   offer(tab, [3])
