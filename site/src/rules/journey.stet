@@ -220,6 +220,33 @@ pub fn Journey.offer(edit self, share: Share, is_kept: Bool = false) -> Answer? 
   answer
 }
 
+// The cloth tells nothing that your partner didn't. Take any two who stand at the same step, and
+// answer an offer alike. Whatever their paths, a step that looked the same for both still does.
+pub proof fn marks_follow_from_the_answer(
+  one: Journey,
+  other: Journey,
+  share: Share,
+  is_kept: Bool,
+) {
+  require one.is_open(is_kept) and other.is_open(is_kept)
+  require one.them() == other.them() and one.answer_to(share) == other.answer_to(share)
+  claim if short_of_gate(one, share, is_kept) is some(one_after)
+      and short_of_gate(other, share, is_kept) is some(other_after) {
+    every step: Int {
+      if one.feeling(step) == other.feeling(step) {
+        one_after.feeling(step) == other_after.feeling(step)
+      }
+    }
+  }
+}
+
+// The journey after this offer, unless that brings you both to the gate, where the shawl lifts.
+fn short_of_gate(earlier: Journey, share: Share, is_kept: Bool) -> Journey? {
+  var journey = earlier
+  _ = journey.offer(share, is_kept)
+  if journey.standing() == :arrived { none } else { journey }
+}
+
 // Puts you both back at the start, with all that you've felt. It only counts as another try if
 // you had left the start.
 pub fn Journey.retry(edit self) {

@@ -59,8 +59,8 @@ test cloth_after {
   "##.#.#..#.#", [4, 1, 2, 3], [3]                  => "##.???????#"
 }
 
-// The ticket's rule, as marks on a plain list, except that no cross is put on footing.
-fn mark_answer(edit marks: List<Text>, theirs: Set<Int>, them: Int, share: Share, answer: Answer) {
+// The rule as marks on a plain list. It isn't given their path, so it can't tell of it.
+fn mark_answer(edit marks: List<Text>, them: Int, share: Share, answer: Answer) {
   offered = them + 5 - share
   :squeeze(some(pulses)) = answer else {
     marks[offered] = "#"
@@ -69,8 +69,9 @@ fn mark_answer(edit marks: List<Text>, theirs: Set<Int>, them: Int, share: Share
 
   asked = them + pulses
   marks[asked] = "#"
+  is_tie = (share, pulses) is (3, 1) | (2, 2)
   for landing in them + 1..=them + 4 {
-    if theirs.has(landing) or landing >= marks.size { continue }
+    if landing == asked or landing >= marks.size or (is_tie and landing > offered) { continue }
     if (landing - offered).abs() <= (asked - offered).abs() { marks[landing] = "." }
   }
 }
@@ -87,9 +88,7 @@ test "the cloth follows a plain model, through any offers and retries" (
   for offered in offers {
     them = journey.them()
     if offered is some(share) {
-      if journey.offer(share) is some(answer) {
-        mark_answer(edit marks, laid.theirs, them, share, answer)
-      }
+      if journey.offer(share) is some(answer) { mark_answer(edit marks, them, share, answer) }
     } else {
       journey.retry()
     }
