@@ -27,14 +27,13 @@ The brief left these open:
 
 ## What a counteroffer crosses out
 
-When they squeeze back, look at their four landings, from one to four steps ahead of them. The one that they ask for gets a stain, and the one that you offered gets a cross. So does each other gap that's no farther from the one that you offered than the one that they ask for.
+When they squeeze back, look at their four landings, from one to four steps ahead of them. The one that they ask for gets a stain, and the one that you offered gets a cross. So does each other landing that they'd have asked for first: any that's closer to the one that you offered, or as close and shorter.
 
+- A tie is an offer of 3 that's answered with one pulse, or of 2 with two. It leaves the longer landing as it was, whether that's a gap or footing.
 - The offered landing's cross appears at once, and the others with the last pulse.
 - They're crosses like any other. They strike out their hands, count toward being stranded, and outlast a retry. A struck-out hand can still be offered, at the usual cost.
 - A refusal counts once and burns one drop, however many steps it crosses out.
-- Play that was saved before this rule comes back with the same places, counts and oil, and gains its crosses. That holds even if it went on bargaining where those crosses now strand you.
-
-**An open question for the owner: ties.** The ticket crosses out every landing that's no farther, but they ask for the shorter of two that are as close, so the longer may be footing. In The Water Troughs, offer 2: they ask for step 2, and could also land on step 4. Every mark has to be true, so such a step is left unmarked. If the longer is a gap, it's crossed out as the ticket asks. So after a tie the cloth tells a little more than the pulses do, since a longer landing that's left bare must be footing. Should it be left bare either way? That would change `partner.passed_over`, and the claim on ties in `Journey.offer`.
+- Play that was saved under an earlier rule for crosses comes back with the same places, counts and oil, and the marks of this rule. That holds even if it went on bargaining where those marks now strand you.
 
 ## The Lantern Walk
 
@@ -68,6 +67,7 @@ These must always hold:
 
 - Leaving a crossing that's under way and coming back changes nothing: every later offer and retry goes exactly as if you had stayed.
 - Whatever the browser has saved, the page opens, your partner never stands on a gap, and every mark on the cloth is true.
+- Short of the gate, the marks that an answer adds follow from where your partner stands, your offer and their answer alone. The rest of their path makes no difference.
 - While the browser can save, no result or best walk that you reach is lost or made worse, whatever failed before. Two tabs that arrive within milliseconds are the one exception. Your best walk is one that you played.
 - The oil is exact. It stays from 0 to 15 and changes only as above. A gate counts once at most, and no retry, reload or other tab gives a drop back.
 - Every crossing of every walk can bring you both to the gate, lit or dark, with the same honest partner and true cloth.
@@ -81,6 +81,7 @@ These are claims in rules/, scene.stet, replay.stet, walk.stet, retrace.stet, be
 - **Every crossing can bring you both to the gate.** Whatever has happened so far, a retry and then the right offers do that.
 - **What you learn is true.** A step that's known as footing or as a gap is one. A clasp makes its landing known, a refusal its gap, and a counteroffer its footing and each gap that it passes over.
 - **Nothing else is marked.** A crossing begins with their path hidden between the start and the gate. Until you've both arrived, an answer marks no other step, and so none but their next four. It never takes a mark away.
+- **The cloth tells only what your partner did.** Short of the gate, two partners who stand at the same step and answer an offer alike leave the same marks, whatever the rest of their paths. A tie leaves the longer landing as it was.
 - **A retry** puts you both at the start, on the same crossing, with all that you've felt. But once the last leap is agreed, even while it's in the air, a retry starts afresh, with a clean cloth and new counts, or on a walk does nothing. Only the keys and the buttons above and below the picture can retry, and only the list and "Next crossing" can open a named or night crossing.
 - **The counts are exact.** A crossing begins at try 1, with no refusals. Each refusal is counted once, and a retry adds a try if you had left the start. Nothing else changes them, short of starting afresh.
 - **You're stranded** exactly when you haven't fallen or arrived, and each of the four leaps is known to drop one of you. You're never stranded while some leap could still land you both. If none can, you're stranded at the latest once you've offered each leap that you could land.
@@ -107,7 +108,7 @@ These are claims in rules/, scene.stet, replay.stet, walk.stet, retrace.stet, be
 
 - Retrying is instant, even in the air, and an offer in the air is ignored.
 - The shawl shows only what you've felt, with a pulse for each finger asked for, and shows their whole path at the gate. Tests read this from the canvas's pixels, along with the ochre and indigo of a leap, and its two puffs of dust.
-- The offered landing's cross comes at once, and a counteroffer's others at the last pulse. They strike out their hands, and a screen reader is told. Saves from before those crosses come back, which is tried with a model of the older game.
+- The offered landing's cross comes at once, and a counteroffer's others at the last pulse. They strike out their hands, and a screen reader is told. Saves from under both earlier rules come back, which is tried with a model of each.
 - When the browser's graphics restart, the whole picture comes back by itself, and no move is counted or played out again. A script restarts them, and compares every pixel in each view, lit and dark.
 - Walls and roofs are at just the steps that hold you, and the camera aims to show both travelers.
 - In the second to eighth crossings, always taking the most strands you. The first 32 night crossings can be made, and are seldom crossed by luck.

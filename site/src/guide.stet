@@ -32,7 +32,7 @@ pub view Instructions(on.close) {
       "If they would fall, they squeeze back, with a pulse for each finger that they want. Of the leaps that they can land, they ask for the one closest to your offer, or the shorter if two are as close."
     </p>
     <p>
-      "The handprint shows where they are. An indigo stain is footing that you've felt, and a red cross is a gap. After the last pulse, a red cross also goes on each other gap in their next four steps that's no farther from the landing you offered than the one they ask for. The marks stay when you try again."
+      "The handprint shows where they are. An indigo stain is footing that you've felt, and a red cross is a gap. After the last pulse, a red cross also goes on each other gap in their next four steps that's no farther from the landing you offered than the one they ask for. But a longer leap that's just as close is left as it was, since they'd pass it over either way. The marks stay when you try again."
     </p>
     <p>"Both paths are the same length, so whatever you take, you'll have to give back."</p>
     <p>

@@ -47,9 +47,13 @@ test "an older save may go on bargaining where a counteroffer's crosses now stra
   expect starts_afresh(3, crossed_out + [:refused(4), :refused(4)])
 }
 
-// The game as it was before those crosses, on bare footing. It retries whenever a try is over, and
-// stops short of the gate.
-fn older_moves(laid: crossing.Crossing, offers: [Share]) -> List<Move> {
+// At first a refusal crossed out just the offered landing. Then it also crossed out each gap that
+// was no farther from that than the landing asked for, even after a tie.
+type OlderRule = offered_landing | gaps_no_farther
+
+// The game as it was, on bare footing. It retries whenever a try is over, and stops short of the
+// gate.
+fn older_moves(rule: OlderRule, laid: crossing.Crossing, offers: [Share]) -> List<Move> {
   var moves = List<Move>(), crosses = Set<Int>(), you = 0, them = 0
   for share in offers {
     if you + share == laid.gate and them + 5 - share == laid.gate { break }
@@ -59,7 +63,13 @@ fn older_moves(laid: crossing.Crossing, offers: [Share]) -> List<Move> {
       them += 5 - share
     } else {
       moves.push(:refused(share))
-      crosses.add(them + 5 - share)
+      offered = them + 5 - share
+      landings = [them + 1, them + 2, them + 3, them + 4]
+      nearest = landings.filter(it => laid.theirs.has(it)).map(it => (it - offered).abs()).min()
+      reach = if rule == :offered_landing { 0 } else { nearest else panic("they can always land") }
+      crosses.extend(
+        landings.filter(it => (it - offered).abs() <= reach and not laid.theirs.has(it))
+      )
     }
 
     has_hope = crossing.shares.any(
@@ -77,10 +87,10 @@ fn older_moves(laid: crossing.Crossing, offers: [Share]) -> List<Move> {
   moves
 }
 
-test "whatever the older game could have saved comes back" (offers: List<Share>) {
+test "whatever an older game could have saved comes back" (rule: OlderRule, offers: List<Share>) {
   set_time_limit(120s)
   for number in 1..=8 {
-    moves = older_moves(market.crossing_at(number), offers)
+    moves = older_moves(rule, market.crossing_at(number), offers)
     expect resume(Scene(:numbered(number)), moves).moves == moves
   }
 }

@@ -160,12 +160,12 @@ pub fn Journey.offer(edit self, share: Share, is_kept: Bool = false) -> Answer? 
   claim identical(@crossing, old @crossing)
 
   // Each other landing that's as close to the offered one as theirs is crossed out, unless it's a
-  // longer leap that ties with theirs and would hold them.
+  // longer leap that ties with theirs.
   claim if result is some(:squeeze(some(pulses))) {
     every leap in 1..=4 {
       (off, asked_off) = ((leap - (5 - share)).abs(), (pulses - (5 - share)).abs())
-      is_tied_footing = off == asked_off and leap > pulses and @holds_them(@them() + leap)
-      if leap != pulses and off <= asked_off and not is_tied_footing {
+      is_longer_tie = off == asked_off and leap > pulses
+      if leap != pulses and off <= asked_off and not is_longer_tie {
         @feeling(@them() + leap) == :gap
       }
     }
@@ -185,6 +185,11 @@ pub fn Journey.offer(edit self, share: Share, is_kept: Bool = false) -> Answer? 
       or is_passed_over
       or @standing() == :arrived
       or @feeling(step) == (old self).feeling(step)
+  }
+
+  // A tie leaves the longer landing as it was.
+  claim if result is some(:squeeze(some(pulses))) and (share, pulses) is (3, 1) | (2, 2) {
+    @feeling(@them() + pulses + 2) == (old self).feeling(@them() + pulses + 2)
   }
 
   // Whatever the rule for crosses, it shows nothing beyond their next four steps, and hides
@@ -212,7 +217,7 @@ pub fn Journey.offer(edit self, share: Share, is_kept: Bool = false) -> Answer? 
       @refusals += 1
       if pulses is some(asked) {
         @felt.add(them + asked)
-        @passed_over.extend(partner.passed_over(@crossing.theirs, them, rest(share), asked))
+        @passed_over.extend(partner.passed_over(them, rest(share), asked))
       }
     }
   }

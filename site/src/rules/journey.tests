@@ -52,10 +52,10 @@ test cloth_after {
   "##...#..#.#", [4, 1, 2, 3], [2]                  => "##...?????#"
   "#.#..#..#.#", [3, 2, 2, 3], [4]                  => "#.#???????#"
   "####..#.##.#...#", [3, 1, 3, 4, 3, 1], [3, 4, 3] => "#?##..#????????#"
-  // A longer leap that's just as close is crossed out if it's a gap, and left bare if it isn't.
-  "#.#..#..#.#", [3, 2, 2, 3], [2]                  => "#?#..?????#"
+  // A longer leap that's just as close is left bare, whether it's a gap or not.
+  "#.#..#..#.#", [3, 2, 2, 3], [2]                  => "#?#.??????#"
   "#.#.##..#.#", [3, 2, 2, 3], [2]                  => "#?#.??????#"
-  "##...#..#.#", [4, 1, 2, 3], [3]                  => "##..??????#"
+  "##...#..#.#", [4, 1, 2, 3], [3]                  => "##.???????#"
   "##.#.#..#.#", [4, 1, 2, 3], [3]                  => "##.???????#"
 }
 

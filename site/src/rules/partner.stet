@@ -40,15 +40,16 @@ expect answer(Set.of([7, 8, 11]), 7, 3) == :squeeze(4)
 expect answer(Set.of([7, 8, 10]), 7, 2) == :squeeze(1)
 expect answer(Set.of([7, 12]), 7, 4) == :squeeze(none)
 
-// The gaps that they pass over by asking for `asked` fingers in place of `given`. They ask for the
-// shorter of two leaps that are as close, so the longer may be footing, and is then left out.
-pub fn passed_over(footing: Set<Int>, at: Int, given: Share, asked: Share) -> List<Int> {
-  reach = (asked - given).abs()
+// The landings that they would have asked for, if they could, before they asked for `asked` fingers
+// in place of `given`. A longer leap that's just as close isn't one. This isn't given their path,
+// so it can tell nothing that their answer didn't.
+pub fn passed_over(at: Int, given: Share, asked: Share) -> List<Int> {
+  asked_rank = ((asked - given).abs(), at + asked)
   landings = [at + 1, at + 2, at + 3, at + 4]
-  landings.filter(step => (step - at - given).abs() <= reach and not footing.has(step))
+  landings.filter(step => ((step - at - given).abs(), step) < asked_rank)
 }
 
-expect passed_over(Set.of([7, 11]), 7, 1, 4) == [8, 9, 10]
-expect passed_over(Set.of([7, 9]), 7, 4, 2) == [10, 11]
-expect passed_over(Set.of([7, 8]), 7, 2, 1) == [9, 10]
-expect passed_over(Set.of([7, 8, 10]), 7, 2, 1) == [9]
+expect passed_over(7, 1, 4) == [8, 9, 10]
+expect passed_over(7, 4, 2) == [10, 11]
+expect passed_over(7, 2, 1) == [9]
+expect passed_over(7, 2, 3) == [8, 9]
