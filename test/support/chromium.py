@@ -124,8 +124,8 @@ class Tab:
     def text(self, selector):
         return self.run(f"document.querySelector({selector!r})?.textContent")
 
-    def screenshot(self):
-        answer = self.send("Page.captureScreenshot", optimizeForSpeed=True)
+    def screenshot(self, **options):
+        answer = self.send("Page.captureScreenshot", optimizeForSpeed=True, **options)
         return base64.b64decode(answer["data"])
 
 
