@@ -75,4 +75,19 @@ with open_browser() as tab:
             tab.choose(place)
             look_at(place, "header button", 5)
 
+        # Every other button lies on the picture too, so these look at all that each screen has.
+        tab.resize(320, 560)
+        tab.open_game({"five-fingers-walk": {"seed": 5, "moves": [{"refused": 4}] * 15}})
+        tab.press("v")
+        look_at("the whole crossing, in the dark", "button", 10)
+        tab.resize(640, 400)
+        tab.offer(2)
+        look_at("fallen", "button", 7)
+        route = [{"agreed": share} for share in [2, 4, 3, 2, 4, 1, 1, 4, 4, 2, 1]]
+        tab.open_game({"five-fingers-last-offer": 8, "five-fingers-under-way/8": {"moves": route}})
+        tab.offer(2)
+        look_at("the last gate", "footer button", 2)
+        tab.send("Page.navigate", url=tab.origin)
+        look_at("the title", "button", 1)
+
 assert not faults, "\n".join(faults)
