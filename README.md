@@ -120,6 +120,7 @@ These are claims in rules/, scene.stet, replay.stet, walk.stet, retrace.stet, be
 - On an upright phone, the whole crossing has each step in just one row, where its marks can be read and its steps tapped.
 - The words, the counts as they're shown, the keys, the pointer and the dotted leap. A double click at any pace is one offer, on a step as on a hand. A double press on a dialog's button makes no offer on the path behind it.
 - Each answer changes the status that a screen reader is given. Nobody has tried it with one.
+- In a light or a dark high-contrast theme, each button on the picture is plain to see, and shows when it has the focus. The themes are Chromium's emulated ones.
 - The words and buttons fit windows from 320 by 320 up. The heading ends above the shawl, though its shading may reach the top row's hem when the crossing is in rows.
 
 The rest of the painting was checked by eye. The order of the sounds is tested, but nobody has listened to them or felt the vibration. That coming back is silent, and that the game plays with storage forbidden, were each checked once by hand.

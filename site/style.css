@@ -209,3 +209,12 @@ dialog h2 { font-size: 26px; font-weight: 400; }
   main > header h1, main > header p { line-height: 1.1; }
   main > header button { height: 38px; min-height: 0; }
 }
+
+/* A high-contrast theme colors the buttons but not the picture, and only words get a backing. So
+   each button has a face in the theme's colors, and its ring of focus is drawn on that. */
+@media (forced-colors: active) {
+  main > :is(header, footer) button { background: ButtonFace !important; color: ButtonText !important; }
+  main > header button[aria-pressed="true"] { background: Highlight !important; color: HighlightText !important; }
+  main > :is(header, footer) button:focus-visible { outline: 2px solid currentColor; outline-offset: -5px; }
+  .palm { stroke: ButtonText; }
+}
