@@ -81,7 +81,7 @@ These are claims in rules/, scene.stet, replay.stet, walk.stet, retrace.stet, be
 - **Every crossing can bring you both to the gate.** Whatever has happened so far, a retry and then the right offers do that.
 - **What you learn is true.** A step that's known as footing or as a gap is one. A clasp makes its landing known, a refusal its gap, and a counteroffer its footing and each gap that it passes over.
 - **Nothing else is marked.** A crossing begins with their path hidden between the start and the gate. Until you've both arrived, an answer marks no other step, and so none but their next four. It never takes a mark away.
-- **The cloth tells only what your partner did.** Short of the gate, two partners who stand at the same step and answer an offer alike leave the same marks, whatever the rest of their paths. A tie leaves the longer landing as it was.
+- **The cloth tells only what your partner did.** Short of the gate, two partners who stand at the same step and answer an offer alike add the same marks to the same cloth, whatever the rest of their paths. A tie leaves the longer landing as it was.
 - **A retry** puts you both at the start, on the same crossing, with all that you've felt. But once the last leap is agreed, even while it's in the air, a retry starts afresh, with a clean cloth and new counts, or on a walk does nothing. Only the keys and the buttons above and below the picture can retry, and only the list and "Next crossing" can open a named or night crossing.
 - **The counts are exact.** A crossing begins at try 1, with no refusals. Each refusal is counted once, and a retry adds a try if you had left the start. Nothing else changes them, short of starting afresh.
 - **You're stranded** exactly when you haven't fallen or arrived, and each of the four leaps is known to drop one of you. You're never stranded while some leap could still land you both. If none can, you're stranded at the latest once you've offered each leap that you could land.
