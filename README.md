@@ -10,7 +10,7 @@ It's a web page that draws on a 2D canvas, written in Stet. Stet's pages are exp
 
 ## Playing
 
-Choose one of the four hands, click a numbered step, or press 1 to 4. Whatever the browser counts as a double click is one offer, and so is a quick double tap. The arrow keys aim, and Enter then offers. The dotted leap is the one under the pointer, or else the one that Enter would offer. R goes back to the start. V shows the whole crossing, in rows with numbered steps if the window is tall enough to gain by that, and a drag looks along it.
+Choose one of the four hands, click a numbered step, or press 1 to 4. Whatever the browser counts as a double click is one offer, and so is a quick double tap. The arrow keys aim, and Enter then offers. The dotted leap is the one under the pointer, or else the one that Enter would offer. After R, though, the hand under the mouse isn't dotted until the mouse leaves it and comes back. R goes back to the start. V shows the whole crossing, in rows with numbered steps if the window is tall enough to gain by that, and a drag looks along it.
 
 On the shawl, the handprint is where your partner stands, an indigo stain is footing that you've felt, and a red cross is a gap. A refusal's words say that yours is the rest of the five, but never the number. The browser keeps your fewest tries at each crossing, and each crossing that's under way.
 
@@ -44,7 +44,7 @@ A walk is a chain of crossings, newly drawn for each walk: 4 leaps, then 6, 8, 1
 - At 0 the lantern is out for good, and "New walk" is offered. You may finish that crossing in the dark. Its gate counts nothing, adds nothing, and ends the walk.
 - Your best is the most gates counted in one walk, and is saved as each counts. A best under 1 is none.
 - A walk is under way from its first answered offer until it ends or "New walk" replaces it. It's kept as a crossing is, and one that can't be read, or that play couldn't reach, starts afresh.
-- All tabs share one walk. A tab that's behind catches up instead of making its move.
+- All tabs share one walk. A tab that's behind catches up instead of making its move. It only says so if it finds you bargaining, with the lantern lit.
 
 The ticket left these open:
 
@@ -59,9 +59,16 @@ The ticket left these open:
 - A crossing is under way from its first answered offer until its last leap is agreed. After that, only its result is kept. Any number can be under way, and the list says which.
 - Coming back finds it just as you left it, even fallen or stranded, and counts nothing. A leap that was in the air has landed, and nothing is played out or sounded again. The last answer's words stay, and so do the prints of its pulses.
 - The page opens on the crossing where you last made an offer, if that's still under way, and otherwise on the first uncrossed one. An offer that gets no answer doesn't count. A retry from the title begins the game, so that you see what it cost.
-- Two tabs keep each other's results, and each other's play on different crossings. On the same crossing, the tab that moved last wins. The other goes on showing its own play, until you reload it or choose that crossing again. Otherwise, choosing the crossing that's open changes nothing, even at the gate.
+- Two tabs keep each other's results, and each other's play on different crossings. On the same crossing, the tab that moved last wins. The other goes on showing its own play, until you reload it or choose that crossing again. Choosing it again doesn't take up play that reached the gate. Otherwise, choosing the crossing that's open changes nothing, even at the gate.
 - A kept crossing that can't be read, or that would break a rule of the game, starts afresh. A result under 1 counts as none. Neither takes anything else with it, so the list has every crossing that has a result or is under way.
 - If the browser won't save, the game still plays, and keeps your crossings until the page is closed or reloaded. Once there's room, that tab's next gate saves each result and best walk that it couldn't save before, and a move on the walk saves the best walk too. Other tabs' results stay and are listed meanwhile, and the better of two stands.
+
+Saved play can still be lost in these ways:
+
+- One move on the walk while the storage is full erases the saved walk, with no notice.
+- A result that couldn't be saved waits for that tab's next gate, even once there's room. Closing or reloading the tab before then loses it.
+- One move in a forgotten tab replaces all of another tab's play on that crossing.
+- Two tabs that arrive within a few milliseconds can lose one result.
 
 These must always hold:
 
@@ -74,7 +81,7 @@ These must always hold:
 
 ## What's proved
 
-These are claims in rules/, scene.stet, replay.stet, walk.stet, retrace.stet, best.stet, kept.stet, game.stet and app.stet, and hold for every crossing and every series of offers. They're about the game as one tab holds it. Saving to the browser, reading back from it, and all that passes between tabs are only tested, and REVIEWS.md has the ways in which saved play can still be lost.
+These are claims in rules/, scene.stet, replay.stet, walk.stet, retrace.stet, best.stet, kept.stet, game.stet and app.stet, and hold for every crossing and every series of offers. They're about the game as one tab holds it. Saving to the browser, reading back from it, and all that passes between tabs are only tested.
 
 - **You jump only when both agree.** A clasp moves you by your share and them by the rest of five. A refusal moves nobody. Nothing else moves anyone forward, apart from taking up saved play, and only the keys, the path and the four hands can make a new offer.
 - **Your partner is honest.** They refuse exactly when they would fall, and they never fall. Every refusal comes with a counteroffer, chosen as described above, and the scene has a pulse for each finger that they ask for.
