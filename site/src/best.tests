@@ -1,6 +1,5 @@
 import test_tabs
-import ./helpers { choose, cross, noted, open_saved, press_each, reload, set_out }
-import ./kept
+import ./helpers { choose, cross, noted, offer, open_game, reload, set_out }
 
 with test_tabs
 
@@ -10,7 +9,7 @@ test "a best under 1, or one that can't be read, is none, and a gate is saved as
   set_time_limit(180s)
   tab = set_out([(key, each(`{"gates":0}`, `{"gates":-3}`, "many"))])
   expect noted(tab) == []
-  press_each(tab, [2, 4, 3])
+  offer(tab, [2, 4, 3])
   tab.press("1")
   expect tab.stored(:local, key) == some(`{"gates":1}`)
 }
@@ -36,22 +35,18 @@ test "a best that couldn't be saved is saved by the next move, once there's room
 
 test "a best is saved once there's room, though another tab saved after this one couldn't" {
   set_time_limit(180s)
-  first = open_saved([(kept.walk_key, `{"seed":5,"moves":[]}`)])
-  first.resize(400, 400)
-  choose(first, "The Lantern Walk")
+  first = set_out(seed: 5)
   first.set_storage_full(true)
-  press_each(first, [3, 4, 2, 1])
+  offer(first, [3, 4, 2, 1])
   first.click("Dismiss")
   first.set_storage_full(false)
 
-  second = open_saved([(kept.walk_key, `{"seed":5,"moves":[]}`)])
-  second.resize(400, 400)
-  choose(second, "The Lantern Walk")
-  press_each(second, [3, 4, 2, 1])
+  second = set_out(seed: 5)
+  offer(second, [3, 4, 2, 1])
   second.close()
 
   first.click("Next crossing")
-  press_each(first, [3, 1, 3, 4, 2, 2])
+  offer(first, [3, 1, 3, 4, 2, 2])
   reload(first)
   expect noted(first) == ["The Lantern Walk best 2 gates · under way"]
 }
@@ -62,12 +57,12 @@ test "saving what was refused keeps another tab's bests, even if this one hasn't
   tab.set_storage_full(true)
   cross(tab, 1)
   choose(tab, "A Hand Under Cloth")
-  press_each(tab, [3, 1, 4, 2])
+  offer(tab, [3, 1, 4, 2])
   tab.set_storage_full(false)
   tab.store(:local, key, `{"gates":4}`, is_heard: false)
   tab.store(:local, "five-fingers", `{"best_tries":[[1,5],[3,2]]}`, is_heard: false)
   choose(tab, "The Greedy Wall")
-  press_each(tab, [2, 1, 3, 4])
+  offer(tab, [2, 1, 3, 4])
   expect tab.stored(:local, key) == some(`{"gates":4}`)
   expect tab.stored(:local, "five-fingers") == some(`{"best_tries":[[1,1],[3,2],[2,1]]}`)
 }
@@ -79,7 +74,7 @@ test "a walk's gate saves a result that was refused, and a crossing's gate saves
   for is_walk in [is_walk_first, not is_walk_first] {
     tab.set_storage_full(is_walk == is_walk_first)
     choose(tab, if is_walk { "The Lantern Walk" } else { "A Hand Under Cloth" })
-    press_each(tab, if is_walk { [2, 4, 3, 1] } else { [3, 1, 4, 2] })
+    offer(tab, if is_walk { [2, 4, 3, 1] } else { [3, 1, 4, 2] })
   }
 
   expect tab.stored(:local, key) == some(`{"gates":1}`)

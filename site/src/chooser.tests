@@ -1,5 +1,5 @@
-import test_tabs { css, open_blank_tab, wait }
-import ./helpers { are_at, choose, hand, heading, noted, offer, open_game, open_saved, press_each }
+import test_tabs { css, wait }
+import ./helpers { are_at, choose, hand, heading, noted, offer, open_game }
 
 with test_tabs
 
@@ -31,7 +31,7 @@ test "each night crossing opens the next" {
   set_time_limit(120s)
   tab = open_game()
   choose(tab, "Night Crossing 1")
-  offer(tab, market.crossing_at(9).route.map(share => Int(share)))
+  offer(tab, market.crossing_at(9).route)
   tab.click("Choose a crossing")
   expect tab.texts(css(".crossings li"))[9..]
     == ["Night Crossing 1 crossed in 1 try", "Night Crossing 2"]
@@ -39,11 +39,7 @@ test "each night crossing opens the next" {
 
 test "results that were saved on an earlier visit are read, and a worse one doesn't replace them" {
   set_time_limit(120s)
-  tab = open_blank_tab()
-  tab.store(:local, "five-fingers", `{"best_tries":[[1,1],[3,4]]}`)
-  tab.visit("/")
-  tab.set_frame_rate(4)
-  tab.click("Take their hand")
+  tab = open_game([("five-fingers", `{"best_tries":[[1,1],[3,4]]}`)])
   expect heading(tab)[0] == "The Greedy Wall"
   choose(tab, "A Hand Under Cloth")
   offer(tab, [3])
@@ -84,8 +80,7 @@ test "a double click on a crossing opens it, and makes no leap on the path behin
 // No claim reaches from a key to the scene, or from the ledger to the browser's storage.
 test "an evening of play saves each crossing in turn, and keeps all those before it" {
   set_time_limit(300s)
-  tab = open_game()
-  tab.resize(400, 400)
+  tab = open_game(size: :small)
   tab.set_frame_rate(1)
   var results = List<Text>()
   for number in 1..=9 {
@@ -104,7 +99,7 @@ test "an evening of play saves each crossing in turn, and keeps all those before
 
 test "a result under 1 counts as none, and the other results stay" {
   set_time_limit(120s)
-  tab = open_saved([("five-fingers", `{"best_tries":[[1,0],[2,-3],[3,4]]}`)])
+  tab = open_game([("five-fingers", `{"best_tries":[[1,0],[2,-3],[3,4]]}`)])
   expect heading(tab)[0] == "A Hand Under Cloth"
   expect noted(tab) == ["Tea Sellers' Row crossed in 4 tries"]
   offer(tab, [3, 1, 4, 2])
@@ -115,7 +110,7 @@ test "a result under 1 counts as none, and the other results stay" {
 test "whatever is saved in place of one result, just the possible results are listed" {
   set_time_limit(120s)
   entry = each("[2,0]", "[2,0.5]", "[2,-1e30]", `[2,"one"]`, "[2]", "null", "[3,0]", "[3,9]")
-  tab = open_saved([("five-fingers", `{"best_tries":[[1,1],[3,4],` + entry + ",[4,2]]}")])
+  tab = open_game([("five-fingers", `{"best_tries":[[1,1],[3,4],` + entry + ",[4,2]]}")])
   expect noted(tab) == [
     "A Hand Under Cloth crossed in 1 try",
     "Tea Sellers' Row crossed in 4 tries",
@@ -125,28 +120,26 @@ test "whatever is saved in place of one result, just the possible results are li
 
 test "results are saved once there's room, though another tab saved after this one couldn't" {
   set_time_limit(180s)
-  first = open_game()
-  first.resize(400, 400)
+  first = open_game(size: :small)
   first.set_storage_full(true)
-  press_each(first, [3, 1, 4, 2])
+  offer(first, [3, 1, 4, 2])
   first.click("Dismiss")
   first.set_storage_full(false)
 
   is_same_crossing = each(false, true)
-  second = open_game()
-  second.resize(400, 400)
+  second = open_game(size: :small)
   if not is_same_crossing { choose(second, "The Greedy Wall") }
-  press_each(second, if is_same_crossing { [3, 1, 4, 2] } else { [2, 1, 3, 4] })
+  offer(second, if is_same_crossing { [3, 1, 4, 2] } else { [2, 1, 3, 4] })
   second.close()
   if is_same_crossing {
     choose(first, "The Greedy Wall")
-    press_each(first, [2, 1, 3, 4])
+    offer(first, [2, 1, 3, 4])
   }
 
   both: List<Text> = ["A Hand Under Cloth crossed in 1 try", "The Greedy Wall crossed in 1 try"]
   expect noted(first) == both
   choose(first, "Tea Sellers' Row")
-  press_each(first, [3, 1, 3, 4, 3, 1])
+  offer(first, [3, 1, 3, 4, 3, 1])
   helpers.reload(first)
   expect noted(first) == both + ["Tea Sellers' Row crossed in 1 try"]
 }

@@ -23,32 +23,13 @@ test "the walk heads the list, is explained, and has the only lantern" {
 
 test "The Last Lamp's gate offers the walk, beside the next crossing" {
   set_time_limit(120s)
-  tab = open_game()
-  tab.resize(400, 400)
+  tab = open_game(size: :small)
   choose(tab, "The Last Lamp")
-  helpers.press_each(tab, market.crossing_at(8).route)
+  helpers.offer(tab, market.crossing_at(8).route)
   expect tab.is_focused("Next crossing")
   helpers.expect_to_fit(tab)
   tab.click("The Lantern Walk")
   expect gauge(tab) == "Crossing 1, 15 drops"
-}
-
-// What's below the ground covers neither your path nor the shawl.
-fn expect_to_fit_below_ground(tab: BrowserTab) {
-  for width in [320, 380, 440, 720] {
-    for height in [320, 520] {
-      tab.resize(width, height)
-      wait(300ms)
-      window = Frame { width: F64(width), height: F64(height) }
-      expect not tab.overflows_horizontally(css("h1"))
-      boxes = tab.bounding_boxes(css("footer button, footer p, .gauge b"))
-      for index, box in boxes {
-        expect box.x >= 0.0 and box.x + box.width <= window.width
-        expect box.y >= window.ground() and box.y + box.height <= window.height
-        expect not boxes[..index].any(other => other.overlaps(box))
-      }
-    }
-  }
 }
 
 test "the gauge, the words and the buttons fit with 15 drops, with 1 and with none" {
@@ -57,12 +38,12 @@ test "the gauge, the words and the buttons fit with 15 drops, with 1 and with no
   for (refusals, drops) in [(0, "15 drops"), (14, "1 drop"), (1, "0 drops")] {
     helpers.be_refused(tab, 1, times: refusals)
     expect gauge(tab) == "Crossing 1, {drops}"
-    expect_to_fit_below_ground(tab)
+    helpers.expect_to_fit(tab)
   }
 
-  helpers.press_each(tab, [1])
+  helpers.offer(tab, [1])
   expect says(tab, "you woke a camel") and tab.is_visible("New walk")
-  expect_to_fit_below_ground(tab)
+  helpers.expect_to_fit(tab)
 
   // The title has no gauge, and keeps its own layout.
   tab.reload()
@@ -70,7 +51,7 @@ test "the gauge, the words and the buttons fit with 15 drops, with 1 and with no
   tab.press("r")
   helpers.cross(tab, 1)
   expect says(tab, "the walk ends")
-  expect_to_fit_below_ground(tab)
+  helpers.expect_to_fit(tab)
 }
 
 test "on an upright phone with the lantern out, a refusal's words have room above and below" {

@@ -1,7 +1,5 @@
 import test_tabs { css, wait }
-import ./helpers {
-  are_at, choose, hand, heading, noted, offer, open_game, open_saved, reload, says,
-}
+import ./helpers { are_at, choose, hand, heading, noted, offer, open_game, reload, says }
 
 with test_tabs
 
@@ -127,7 +125,7 @@ test "once the last leap is agreed only the result is kept, until another offer 
 
 test "night crossings that were played stay listed, past one whose result counts as none" {
   set_time_limit(120s)
-  tab = open_saved([
+  tab = open_game([
     ("five-fingers", `{"best_tries":[[9,0],[10,2],[-1,1]]}`),
     (key(11), `{"moves":[{"agreed":1}]}`),
   ])
@@ -234,7 +232,7 @@ test "a kept crossing that has your partner on a gap starts afresh, and takes no
 
 test "the page opens on a save that's damaged in every way, and keeps the parts that are sound" {
   set_time_limit(120s)
-  tab = open_saved([
+  tab = open_game([
     ("five-fingers", `{"best_tries":[[3,4]]}`),
     ("five-fingers-last-offer", each("0", "lamp", "9223372036854775807")),
     (key(1), `{"moves":[{"agreed":3},{"agreed":1},{"agreed":4},{"agreed":2}]}`),
@@ -256,7 +254,7 @@ test "the page opens on a save that's damaged in every way, and keeps the parts 
 test "an older save that the new crosses strand comes back stranded, and takes no new offer" {
   set_time_limit(120s)
   saved = `{"moves":[{"agreed":3},{"agreed":4},{"refused":3},{"refused":3}]}`
-  tab = open_saved([("five-fingers-last-offer", "3"), (key(3), saved)])
+  tab = open_game([("five-fingers-last-offer", "3"), (key(3), saved)])
   expect are_at(tab, 7, 3) and tab.has_text(css("footer [role=status]"), "Refusal 2.")
   tab.press("4")
   expect tab.stored(:local, key(3)) == some(saved)

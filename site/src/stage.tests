@@ -141,7 +141,7 @@ test "a tie's longer landing doesn't strand you, in new play or in a save from w
   set_time_limit(120s)
   is_saved = each(false, true)
   moves = if is_saved { `{"agreed":3},{"refused":3},{"agreed":4}` } else { "" }
-  tab = helpers.open_saved([("five-fingers-under-way/2", `{"moves":[` + moves + "]}")])
+  tab = helpers.open_game([("five-fingers-under-way/2", `{"moves":[` + moves + "]}")])
   helpers.choose(tab, "The Greedy Wall")
   if not is_saved {
     offer(tab, [3, 3])
@@ -572,8 +572,7 @@ test "the pool of light shrinks with the oil, and the path and the marks show in
 // This walk's partner has #..####..## for a path.
 test "on a walk, a refusal's crosses cost one drop, and a struck-out hand can still be offered" {
   set_time_limit(180s)
-  tab = helpers.open_saved([("five-fingers-walk", `{"seed":1,"moves":[]}`)])
-  helpers.choose(tab, "The Lantern Walk")
+  tab = helpers.set_out(seed: 1, size: :wide)
   for (share, drops) in [(4, 14), (3, 13)] {
     offer(tab, [share])
     wait(1s)
@@ -584,7 +583,7 @@ test "on a walk, a refusal's crosses cost one drop, and a struck-out hand can st
 
   // The dark has new crosses too.
   helpers.be_refused(tab, 1, times: 13)
-  helpers.press_each(tab, [1, 1])
+  helpers.offer(tab, [1, 1])
   wait(1s)
   expect helpers.gauge(tab) == "Crossing 1, 0 drops" and gaps(tab) == [1, 2, 7, 8]
 }
@@ -612,7 +611,7 @@ test "a burnt drop rises, a gate's drops fall, and the last drop leaves smoke" {
   }
 
   goes_out = each(true, false)
-  helpers.press_each(tab, if goes_out { [4] } else { [2, 4, 3, 1] })
+  helpers.offer(tab, if goes_out { [4] } else { [2, 4, 3, 1] })
   wait(if goes_out { 2s } else { 1s })
   for shows in [true, false] {
     if goes_out {

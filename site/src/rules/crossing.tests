@@ -1,3 +1,8 @@
+// A path as market.stet writes one, with # for footing and a dot for a gap.
+pub fn written(steps: Set<Int>, gate: Int) -> Text {
+  List.filled_by(gate + 1, step => if steps.has(step) { "#" } else { "." }).join("")
+}
+
 test "footing is laid under both travelers at each leap of the route" {
   crossing = Crossing.around([4, 2, 1, 3], [], [])
   expect crossing.gate == 10

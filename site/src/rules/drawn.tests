@@ -1,3 +1,5 @@
+import ./crossing { written }
+
 fn lands_both(laid: Crossing, taken: [Int]) -> Bool {
   laid.yours.has(taken.sum()) and laid.theirs.has(5 * taken.size - taken.sum())
 }
@@ -45,10 +47,6 @@ test "walks differ, and so do the long crossings of one walk" {
 fn paths(seed: Int, leg: Leg) -> (Text, Text) {
   laid = crossing_from(seed, leg)
   (written(laid.yours, laid.gate), written(laid.theirs, laid.gate))
-}
-
-fn written(steps: Set<Int>, gate: Int) -> Text {
-  List.filled_by(gate + 1, step => if steps.has(step) { "#" } else { "." }).join("")
 }
 
 // A walk is kept by its seed. If a row here fails, the walks that people have under way would now

@@ -1,8 +1,5 @@
+import ./crossing { written }
 import ./journey { Journey }
-
-fn written(steps: Set<Int>, gate: Int) -> Text {
-  List.filled_by(gate + 1, step => if steps.has(step) { "#" } else { "." }).join("")
-}
 
 test "a chapter's route needs no footing but what's written" {
   for index, chapter in chapters {

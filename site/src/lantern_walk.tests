@@ -3,10 +3,14 @@ import json
 import random
 import test_tabs { BrowserTab, css, wait }
 import ./helpers {
-  are_at, be_refused, choose, cross, gauge, hand, heading, noted, open_game, set_out, press_each,
-  reload, says,
+  are_at, be_refused, choose, cross, gauge, hand, heading, noted, offer, open_game, reload, says,
+  set_out,
 }
+import ./kept
 import ./rules/drawn
+import ./rules/market { Number }
+import ./scene
+import ./walk
 
 with test_tabs
 
@@ -19,7 +23,7 @@ test "refusals and tries burn oil, a fall doesn't, and a gate gives some back" {
   expect tab.has_text(css("footer [role=status]"), "Crossing 1 of the walk, with 13 drops")
   tab.press("r")
   expect gauge(tab) == "Crossing 1, 13 drops" and heading(tab)[1] == "0 of 4 leaps · try 1"
-  press_each(tab, [1])
+  offer(tab, [1])
   expect gauge(tab) == "Crossing 1, 13 drops" and says(tab, "you woke a camel")
   tab.click("Try again")
   expect gauge(tab) == "Crossing 1, 11 drops" and heading(tab)[1] == "0 of 4 leaps · try 2"
@@ -31,8 +35,7 @@ test "refusals and tries burn oil, a fall doesn't, and a gate gives some back" {
 
 test "a newly drawn walk's crossings grow longer, and cost nothing if no offer is wrong" {
   set_time_limit(300s)
-  tab = open_game()
-  tab.resize(400, 400)
+  tab = open_game(size: :small)
   tab.set_frame_rate(1)
   choose(tab, "The Lantern Walk")
   for index, gate in [10, 15, 20, 25, 30, 30] {
@@ -48,7 +51,7 @@ test "a gate counts once, whatever is retried or reloaded, and the next crossing
   set_time_limit(180s)
   tab = set_out()
   be_refused(tab, 1, times: 5)
-  press_each(tab, [2, 4, 3])
+  offer(tab, [2, 4, 3])
   tab.press("1")
   expect gauge(tab) == "Crossing 1, 10 drops"
   for _ in 0..2 {
@@ -66,7 +69,7 @@ test "a gate counts once, whatever is retried or reloaded, and the next crossing
   (left, laid) = (tab.screen(), helpers.walk_crossing(tab, 2))
   reload(tab)
   expect tab.screen() == left
-  press_each(tab, laid.route)
+  offer(tab, laid.route)
   expect gauge(tab) == "Crossing 2, 15 drops" and says(tab, " 2 gates counted.")
 }
 
@@ -130,7 +133,7 @@ test "other crossings burn no oil, and a damaged walk takes nothing with it" {
   tab.click("Next crossing")
   be_refused(tab, 2)
   choose(tab, "The Greedy Wall")
-  press_each(tab, [3, 2])
+  offer(tab, [3, 2])
   tab.press("r")
   choose(tab, "The Lantern Walk")
   expect gauge(tab) == "Crossing 2, 14 drops"
@@ -186,9 +189,8 @@ test "two tabs can't count one gate twice, go on twice, or replace each other's 
   set_time_limit(180s)
   first = set_out()
   be_refused(first, 1, times: 14)
-  press_each(first, [2, 4, 3])
-  second = open_game()
-  second.resize(400, 400)
+  offer(first, [2, 4, 3])
+  second = open_game(size: :small)
   for tab in [first, second] { tab.press("1") }
   wait(800ms)
   for tab in [first, second] { expect gauge(tab) == "Crossing 1, 4 drops" }
@@ -200,7 +202,7 @@ test "two tabs can't count one gate twice, go on twice, or replace each other's 
 
   wait(800ms)
   first.click("New walk")
-  press_each(first, helpers.walk_crossing(first, 1).route[..1])
+  offer(first, helpers.walk_crossing(first, 1).route[..1])
   second.click("New walk")
   expect gauge(second) == "Crossing 1, 15 drops" and heading(second)[1] == "1 of 4 leaps · try 1"
 }
@@ -208,8 +210,7 @@ test "two tabs can't count one gate twice, go on twice, or replace each other's 
 test "a tab that's behind can't light a walk that has ended" {
   set_time_limit(180s)
   first = set_out()
-  second = open_game()
-  second.resize(400, 400)
+  second = open_game(size: :small)
   choose(second, "The Lantern Walk")
   be_refused(first, 1, times: 15)
   cross(first, 1)
@@ -226,7 +227,7 @@ test "a walk that couldn't be saved outlasts another tab's look, and gives way t
   second = open_game()
   for tab in [second, first] { choose(tab, "The Lantern Walk") }
   expect gauge(first) == "Crossing 1, 12 drops"
-  press_each(second, helpers.walk_crossing(second, 1).route[..1])
+  offer(second, helpers.walk_crossing(second, 1).route[..1])
   choose(first, "The Lantern Walk")
   expect heading(first)[1] == "1 of 4 leaps · try 1"
 
@@ -257,7 +258,7 @@ test "an older walk that went on bargaining past the new crosses keeps its oil a
   set_time_limit(120s)
   stranding = `{"agreed":2},{"agreed":2},{"refused":4},{"refused":3},{"refused":2}`
   across = `{"agreed":2},{"agreed":4},{"agreed":3},{"agreed":1}`
-  tab = helpers.open_saved([
+  tab = helpers.open_game([
     (kept.walk_key, `{"seed":3,"moves":[` + stranding + `,"retried",` + across + `,"went_on"]}`),
   ])
   expect gauge(tab) == "Crossing 2, 13 drops"
@@ -321,11 +322,8 @@ fn count_gates(tab: BrowserTab, seed: Int, gates: Int) -> Bests {
 test "whatever failed before, a gate saves all of its tab's bests, and each tab lists the better" {
   set_time_limit(300s)
   var rng = random.new(each(0..4))
-  tabs = [open_game(), open_game()]
-  for tab in tabs {
-    tab.resize(400, 400)
-    tab.set_frame_rate(1)
-  }
+  tabs = [open_game(size: :small), open_game(size: :small)]
+  for tab in tabs { tab.set_frame_rate(1) }
 
   var in_browser = Bests {}, reached = [Bests {}, Bests {}]
   for turn in 0..12 {
