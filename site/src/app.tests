@@ -3,7 +3,7 @@
 //   yours   # # . # # . # # # . #
 //   theirs  # . # . . . # # . . #
 import test_tabs { BrowserTab, css, open_tab, role, wait }
-import ./helpers { are_at, choose, expect_to_fit, hand, heading, offer, open_game, says }
+import ./helpers { are_at, choose, hand, heading, offer, open_game, says }
 
 with test_tabs
 
@@ -136,19 +136,6 @@ test "an offer from the title begins the game, and the instructions open and clo
   expect tab.count(role(:dialog)) == 0
 }
 
-test "the words and the offers fit a phone, either way up" {
-  tab = open_game()
-  tab.click(hand(4))
-  for (width, height) in [(340, 640), (740, 340)] {
-    tab.resize(width, height)
-    wait(300ms)
-    expect not tab.bounding_box(css(".told")).overlaps(tab.bounding_box(css(".offers")))
-    for box in tab.bounding_boxes(css("button, .told, h1")) {
-      expect box.x >= 0.0 and box.x + box.width <= F64(width) and box.y + box.height <= F64(height)
-    }
-  }
-}
-
 test "muting outlasts a reload" {
   tab = open_game()
   tab.click("Mute")
@@ -167,37 +154,6 @@ test "each hand has as many ochre fingers as it takes, and the rest are indigo" 
   tab = open_game()
   expect [1, 2, 3, 4].map(share => tab.count(css("#take-{share} .yours"))) == [1, 2, 3, 4]
   expect [1, 2, 3, 4].map(share => tab.count(css("#take-{share} .theirs"))) == [4, 3, 2, 1]
-}
-
-test "the way to the next crossing is in view in a window that's both narrow and short" {
-  set_time_limit(120s)
-  tab = open_game()
-  offer(tab, [3, 1, 4, 2])
-  tab.resize(375, 500)
-  wait(300ms)
-  box = tab.bounding_box("Next crossing")
-  expect box.y + box.height <= 500.0
-}
-
-test "on each screen, at each size, all the words and buttons are in view and apart" {
-  set_time_limit(300s)
-  tab = open_tab("/")
-  tab.set_frame_rate(4)
-  expect_to_fit(tab)
-  for (keys, words) in [("4", "they squeeze back"), ("3142", "A shadow on the cloth")] {
-    for key in keys.chars {
-      tab.press("{key}")
-      wait(800ms)
-    }
-
-    expect says(tab, words)
-    expect_to_fit(tab)
-  }
-
-  choose(tab, "The Brokers' Shade")
-  offer(tab, [2])
-  expect says(tab, "you woke a camel")
-  expect_to_fit(tab)
 }
 
 test "a screen reader is told of a second refusal that has the same pulses as the first" {

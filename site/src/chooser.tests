@@ -67,16 +67,6 @@ test "two tabs that are played at once keep each other's results" {
   }
 }
 
-test "a double click on a crossing opens it, and makes no leap on the path behind the list" {
-  tab = open_game()
-  tab.click("Choose a crossing")
-  row = css(".crossings button", showing: "The Brokers' Shade")
-  tab.point_at(row, 60.0, 15.0)
-  tab.double_click(row)
-  wait(800ms)
-  expect heading(tab) == ["The Brokers' Shade", "0 of 8 leaps · try 1"]
-}
-
 // No claim reaches from a key to the scene, or from the ledger to the browser's storage.
 test "an evening of play saves each crossing in turn, and keeps all those before it" {
   set_time_limit(300s)

@@ -1,7 +1,7 @@
 // `follow` is the next leap of the way across, and `finish` is all that are left of it.
 type Wish = offer(Share) | retry | go_on | follow | finish
 
-// The ticket's rules for the oil, on a crossing's bare footing. It's only told whether an offer
+// The rules for the oil, on a crossing's bare footing. It's only told whether an offer
 // was answered at all.
 data Model { oil: Int = 15, gates: Int = 0, leg: Leg = 1, you: Int = 0, them: Int = 0 }
 
