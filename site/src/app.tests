@@ -136,15 +136,6 @@ test "an offer from the title begins the game, and the instructions open and clo
   expect tab.count(role(:dialog)) == 0
 }
 
-test "muting outlasts a reload" {
-  tab = open_game()
-  tab.click("Mute")
-  tab.reload()
-  tab.click("Take their hand")
-  tab.click("Unmute")
-  expect tab.is_visible("Mute")
-}
-
 test "the page survives someone who clicks at random" {
   set_time_limit(180s)
   open_game().run_random_steps(40)

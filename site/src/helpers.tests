@@ -29,6 +29,8 @@ pub fn set_out(saves: [(Text, Text)] = [], seed: Int = 3, size: WindowSize = :sm
   tab
 }
 
+pub fn crossing_key(number: Int) -> Text { "five-fingers-under-way/{number}" }
+
 pub fn reload(tab: BrowserTab) {
   tab.reload()
   tab.click("Take their hand")
