@@ -3,7 +3,7 @@
 //   yours   # # . # # . # # # . #
 //   theirs  # . # . . . # # . . #
 import test_tabs { BrowserTab, css, open_tab, role, wait }
-import ./helpers { are_at, choose, hand, heading, offer, open_game, says }
+import ./helpers { are_at, choose, hand, heading, noted, offer, open_game, says, set_out }
 
 with test_tabs
 
@@ -122,6 +122,25 @@ test "a leap into your own gap is a fall, and isn't recorded as a crossing" {
   expect are_at(tab, 0, 0) and heading(tab)[1] == "0 of 6 leaps · try 2"
   tab.click("Choose a crossing")
   expect tab.texts(css(".crossings li"))[3] == "Tea Sellers' Row under way"
+}
+
+test "reaching the gate alone strands you, and gives no result" {
+  set_time_limit(120s)
+  tab = open_game(size: :small)
+  choose(tab, "Fodder Lane")
+  offer(tab, [3, 3, 3, 1, 4, 4, 2])
+  expect are_at(tab, 20, 15) and says(tab, "You took too much, and reached the gate without them.")
+  expect tab.is_visible("Try again") and noted(tab) == ["Fodder Lane under way"]
+}
+
+test "a night crossing and a walk each have their own parting words" {
+  set_time_limit(120s)
+  tab = set_out(seed: 5)
+  offer(tab, [3, 4, 2, 1])
+  expect says(tab, "An unseen hand tips the gate's lamp toward your lantern. 1 gate counted.")
+  choose(tab, "Night Crossing 1")
+  offer(tab, [1, 3, 4, 2, 4, 3, 2, 1])
+  expect says(tab, "You would know that hand anywhere by now.")
 }
 
 test "an offer from the title begins the game, and the instructions open and close" {

@@ -1,4 +1,4 @@
-// Which clicks and taps make an offer. test/double_click.py has those that a page test can't make.
+// Which clicks and taps make an offer. test/clicks.py has those that a page test can't make.
 import test_tabs { BrowserTab, css, wait }
 import ./helpers { are_at, heading, offer, open_game, says }
 

@@ -1,8 +1,31 @@
 // What's saved when, and where the page opens.
-import test_tabs { css, wait }
-import ./helpers { are_at, choose, crossing_key, hand, heading, noted, offer, open_game, reload }
+import test_tabs { BrowserTab, css, wait }
+import ./helpers {
+  are_at, choose, crossing_key, gauge, hand, heading, noted, offer, open_game, reload, set_out,
+}
 
 with test_tabs
+
+// People have these saves, so a change to their keys or their text has to go on reading them.
+test "a crossing and a walk are saved as just their moves" {
+  set_time_limit(120s)
+  tab = set_out(seed: 5)
+  for name in ["A Hand Under Cloth", "The Lantern Walk"] {
+    choose(tab, name)
+    offer(tab, [4, 3])
+    tab.press("r")
+  }
+
+  offer(tab, [3, 4, 2, 1])
+  tab.click("Next crossing")
+  expect gauge(tab) == "Crossing 2, 15 drops"
+  expect tab.stored(:local, "five-fingers-under-way/1")
+    == some(`{"moves":[{"refused":4},{"agreed":3},"retried"]}`)
+  expect tab.stored(:local, "five-fingers-walk") == some(
+    `{"seed":5,"moves":[{"refused":4},{"agreed":3},"retried",{"agreed":3},{"agreed":4},{"agreed":2},{"agreed":1},"went_on"]}`
+  )
+  expect tab.stored(:local, "five-fingers-last-offer") == some("null")
+}
 
 test "a reload opens on the crossing of the last offer, which goes on as if you had stayed" {
   set_time_limit(180s)
@@ -105,4 +128,22 @@ test "muting outlasts a reload" {
   tab.click("Take their hand")
   tab.click("Unmute")
   expect tab.is_visible("Mute")
+}
+
+fn shows_whole_crossing(tab: BrowserTab) -> Bool {
+  tab.attribute("See the whole crossing", "aria-pressed") == some("true")
+}
+
+test "muting is saved and shared by all tabs, and the view of the whole crossing is neither" {
+  set_time_limit(120s)
+  (first, second) = (open_game(size: :small), open_game(size: :small))
+  first.press("v")
+  first.click("Mute")
+  choose(first, "The Last Lamp")
+  offer(first, [2])
+  first.press("r")
+  expect shows_whole_crossing(first)
+  expect not shows_whole_crossing(second) and second.is_visible("Unmute")
+  reload(first)
+  expect not shows_whole_crossing(first) and first.is_visible("Unmute")
 }

@@ -199,6 +199,26 @@ test "a walk's gate saves a result that couldn't be saved, and a crossing's gate
   expect tab.stored(:local, "five-fingers") == some(`{"best_tries":[[1,1]]}`)
 }
 
+test "one gate of a walk saves every result that couldn't be saved" {
+  set_time_limit(180s)
+  tab = set_out(seed: 5)
+  tab.set_storage_full(true)
+  for number in 1..=2 {
+    choose(tab, market.name(number))
+    offer(tab, market.crossing_at(number).route)
+  }
+
+  tab.set_storage_full(false)
+  choose(tab, "The Lantern Walk")
+  offer(tab, [3, 4, 2, 1])
+  reload(tab)
+  expect noted(tab) == [
+    "The Lantern Walk best 1 gate · under way",
+    "A Hand Under Cloth crossed in 1 try",
+    "The Greedy Wall crossed in 1 try",
+  ]
+}
+
 // The fewest tries at each of the first three crossings, and the most gates in a walk.
 data Bests { tries: List<Int?> = [none, none, none], gates: Int = 0 }
 

@@ -80,6 +80,19 @@ test "the browser's own keys for a reload cost no try, and a retry from the titl
   expect heading(tab) == ["A Hand Under Cloth", "0 of 4 leaps · try 2"]
 }
 
+test "a move that couldn't be saved lasts for the visit, and then the last save stands" {
+  set_time_limit(120s)
+  tab = open_game(size: :small)
+  offer(tab, [4])
+  tab.set_storage_full(true)
+  offer(tab, [3])
+  for name in ["The Greedy Wall", "A Hand Under Cloth"] { choose(tab, name) }
+  expect are_at(tab, 3, 2)
+  reload(tab)
+  expect heading(tab) == ["A Hand Under Cloth", "0 of 4 leaps · try 1"] and are_at(tab, 0, 0)
+  expect tab.has_text(css("footer [role=status]"), "Refusal 1.")
+}
+
 test "a move that couldn't be saved gives way to another tab's later one" {
   set_time_limit(120s)
   tab = open_game()
@@ -147,4 +160,13 @@ test "a kept crossing that has your partner on a gap starts afresh, and takes no
   expect noted(tab) == ["A Hand Under Cloth crossed in 1 try", "The Greedy Wall under way"]
   choose(tab, "The Last Lamp")
   expect heading(tab)[1] == "0 of 12 leaps · try 1" and tab.count(css(".refused")) == 0
+}
+
+test "a saved crossing that has a walk's move starts afresh" {
+  tab = open_game([
+    (crossing_key(1), `{"moves":[{"agreed":3},"went_on"]}`),
+    (crossing_key(2), `{"moves":[{"agreed":2}]}`),
+  ])
+  expect heading(tab) == ["A Hand Under Cloth", "0 of 4 leaps · try 1"] and are_at(tab, 0, 0)
+  expect noted(tab) == ["The Greedy Wall under way"]
 }

@@ -60,6 +60,19 @@ test "a tab that's behind catches up instead of offering or retrying" {
   expect gauge(first) == "Crossing 1, 11 drops" and are_at(first, 0, 0)
 }
 
+test "a tab that catches up on a fall tells of the fall, and can try again" {
+  set_time_limit(120s)
+  first = set_out(seed: 5)
+  offer(first, [4])
+  second = open_game(size: :small)
+  offer(first, [2])
+  offer(second, [3])
+  expect are_at(second, 2, 3) and gauge(second) == "Crossing 1, 14 drops"
+  expect says(second, "They landed, and you woke a camel.")
+  second.click("Try again")
+  expect heading(second)[1] == "0 of 4 leaps · try 2" and gauge(second) == "Crossing 1, 12 drops"
+}
+
 test "two tabs can't count one gate twice, go on twice, or replace each other's new walk" {
   set_time_limit(180s)
   first = set_out()

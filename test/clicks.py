@@ -1,5 +1,5 @@
 #!/usr/bin/env -S python3 -B
-"""Whatever the browser counts as a double click is one offer, and separate clicks are one each."""
+"""Each click of the left button is one offer, and so is whatever the browser counts as a double."""
 import time
 
 from support.chromium import open_browser
@@ -18,11 +18,11 @@ def set_out(tab):
     time.sleep(1)
 
 
-def click(tab, place, count, at=None):
+def click(tab, place, count, at=None, button="left"):
     """`count` is how many clicks in a row the browser takes this to be."""
     for kind in ["mousePressed", "mouseReleased"]:
         tab.send(
-            "Input.dispatchMouseEvent", type=kind, x=place[0], y=place[1], button="left",
+            "Input.dispatchMouseEvent", type=kind, x=place[0], y=place[1], button=button,
             clickCount=count, timestamp=at or time.time(),
         )
 
@@ -33,6 +33,11 @@ def drops(tab):
 
 
 with open_browser() as tab:
+    set_out(tab)
+    for button, left in [("right", 15), ("middle", 15), ("left", 14)]:
+        click(tab, STEP, 1, button=button)
+        assert drops(tab) == left, f"A click of the {button} button left {drops(tab)} drops."
+
     set_out(tab)
     click(tab, STEP, 1)
     time.sleep(0.4)
