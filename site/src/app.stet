@@ -5,13 +5,15 @@ import ./game
 import ./gauge { Gauge }
 import ./guide { Instructions, Invitation, Title }
 import ./hands { Offers }
-import ./kept
 import ./keys
 import ./play
 import ./replay
 import ./rules/crossing { Crossing }
 import ./rules/journey { Journey }
 import ./rules/market
+import ./saves/crossings
+import ./saves/walks
+import ./saving
 import ./scene { Scene }
 import ./stage { Stage }
 import ./words
@@ -22,13 +24,13 @@ import ./retrace
 claim never uses Journey.offer except [play.offer, replay.resume, retrace.resume]
 claim never uses play.offer except [keys.press, stage.click_path, hands.Offer]
 
-// Offers are only made again from what was kept, so the page can't try their path that way.
-claim never uses replay.resume except [kept.scene_at]
-claim never uses retrace.resume except [kept.latest_walk]
+// Offers are only made again from what was saved, so the page can't try their path that way.
+claim never uses replay.resume except [crossings.latest]
+claim never uses retrace.resume except [walks.latest]
 
 // Leaving and coming back save nothing, except for a walk that's newly drawn.
-claim never uses kept.put except [play.offer, play.retry]
-claim never uses kept.put_walk except [play.offer, play.retry, play.go_on, kept.start_walk]
+claim never uses crossings.save except [play.offer, play.retry]
+claim never uses walks.save except [play.offer, play.retry, play.go_on, walks.start]
 
 // A try is only given up, or a cloth left behind, by the controls that are there for it.
 claim never uses game.retry except [play.retry]
@@ -48,10 +50,10 @@ claim never uses Crossing.around except [Scene.new]
 
 // Nothing else writes to the browser's storage, so nothing can go around the ledger.
 claim never uses Storage.set except [
-  game.save_offer,
-  game.save_walk,
-  kept.put,
-  kept.put_walk,
+  saving.save_offer,
+  saving.save_walk,
+  crossings.save,
+  walks.save,
   sound.toggle,
 ]
 

@@ -5,6 +5,7 @@ import ./paint/geometry { Point }
 import ./paint/instant { long_past }
 import ./rules/crossing { Share }
 import ./rules/market { Number }
+import ./saving
 import ./scene
 import ./score
 import ./sound
@@ -60,7 +61,7 @@ pub fn toggle_whole_crossing() {
 pub fn offer(share: Share) {
   begin()
   if @is_in_the_air or catches_up() or not game.offer(share) { return }
-  game.save_offer()
+  saving.save_offer(game.playing)
   play_out()
 }
 
@@ -69,7 +70,7 @@ pub fn retry() {
   if game.retry() {
     // The title would hide the count of tries.
     begin()
-    game.save_move()
+    saving.save_move(game.playing)
   } else if game.current_walk is not none {
     // Nothing has happened, so the last leap or the last burning isn't played again.
     forget_drag()
@@ -92,7 +93,7 @@ pub fn open_walk() {
 
 pub fn go_on() {
   if catches_up() or not game.go_on() { return }
-  game.save_walk()
+  saving.save_walk(game.current_walk else panic("only a walk goes on"))
   show_at_rest()
 }
 

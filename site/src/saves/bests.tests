@@ -43,15 +43,15 @@ test "an evening of play saves each crossing in turn, and keeps all those before
   set_time_limit(300s)
   tab = open_game(size: :small)
   tab.set_frame_rate(1)
-  var results = List<Text>()
+  var entries = List<Text>()
   for number in 1..=9 {
     for share in market.crossing_at(number).route {
       tab.press("{share}")
       wait(800ms)
     }
 
-    results.push("[{number},1]")
-    expect tab.stored(:local, "five-fingers") == some(`{"best_tries":[` + results.join(",") + "]}")
+    entries.push("[{number},1]")
+    expect tab.stored(:local, "five-fingers") == some(`{"best_tries":[` + entries.join(",") + "]}")
     tab.press("enter")
   }
 
