@@ -2,7 +2,7 @@
 //
 // An offer and a retry call no action or port, since the prover would then have to assume that the
 // scene had been changed again. play.stet adds the saving, the timing and the sound.
-import ./outing { Outing }
+import ./outing { Retry }
 import ./rules/crossing { Share }
 import ./rules/market { Number }
 import ./saves/crossings
@@ -14,45 +14,23 @@ pub var playing = saving.opening()
 pub live current = @playing.scene()
 pub live current_walk: Walk? = if @playing is :walk(walked) { walked } else { none }
 
-// Returns false if the try is over, so that there was no answer.
 pub fn offer(share: Share) -> Bool {
   claim result == (old @playing.scene().journey.standing() == :bargaining)
-  claim match old @playing {
-    :crossing(was) => @playing is :crossing(now) and identical(now, was.after_offer(share, false))
-    :walk(was) => @playing is :walk(now) and identical(now, was.after_offer(share))
-  }
+  claim identical(@playing, (old @playing).after_offer(share))
 
-  match edit @playing {
-    :crossing(played) => played.offer(share)
-    :walk(walked) => walked.offer(share)
-  }
+  @playing.offer(share)
 }
 
-// Returns false if there's nothing new to save.
-pub fn retry() -> Bool {
-  claim match old @playing {
-    :crossing(was) => @playing is :crossing(now) and identical(now, was.after_retry())
-    :walk(was) => @playing is :walk(now) and identical(now, was.after_retry())
-  }
+pub fn retry() -> Retry {
+  claim identical(@playing, (old @playing).after_retry())
 
-  match edit @playing {
-    :crossing(played) => {
-      is_move = played.is_under_way() and played.event != :started
-      played.retry()
-      is_move
-    }
-    :walk(walked) => walked.retry()
-  }
+  @playing.retry()
 }
 
-// Returns false unless you're on a walk, at a gate that counted.
 pub fn go_on() -> Bool {
-  claim match old @playing {
-    :crossing(_) => identical(@playing, old @playing)
-    :walk(was) => @playing is :walk(now) and identical(now, was.after_going_on())
-  }
+  claim identical(@playing, (old @playing).after_going_on())
 
-  if edit @playing is :walk(walked) { walked.go_on() } else { false }
+  @playing.go_on()
 }
 
 pub fn open(number: Number) {

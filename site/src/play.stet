@@ -67,16 +67,20 @@ pub fn offer(share: Share) {
 
 pub fn retry() {
   if catches_up() { return }
-  if game.retry() {
-    // The title would hide the count of tries.
-    begin()
-    saving.save_move(game.playing)
-  } else if game.current_walk is not none {
-    // Nothing has happened, so the last leap or the last burning isn't played again.
-    forget_drag()
-    return
+  match game.retry() {
+    :moved => {
+      // The title would hide the count of tries.
+      begin()
+      saving.save_move(game.playing)
+      show_start()
+    }
+    :reset => show_start()
+    // The last leap, or the last drop's burning, isn't played again.
+    :ignored => forget_drag()
   }
+}
 
+fn show_start() {
   forget_hand()
   play_out()
 }
