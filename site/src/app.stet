@@ -15,18 +15,16 @@ import ./saves/crossings
 import ./saves/walks
 import ./saving
 import ./scene { Scene }
+import ./sound
 import ./stage { Stage }
 import ./words
-import ./sound
-import ./retrace
 
 // Every offer is the player's, made with a key, a tap on the path or one of the four hands.
-claim never uses Journey.offer except [play.offer, replay.resume, retrace.resume]
+claim never uses Journey.offer except [play.offer, replay.resume]
 claim never uses play.offer except [keys.press, stage.click_path, hands.Offer]
 
 // Offers are only made again from what was saved, so the page can't try their path that way.
-claim never uses replay.resume except [crossings.latest]
-claim never uses retrace.resume except [walks.latest]
+claim never uses replay.resume except [crossings.latest, walks.latest]
 
 // Leaving and coming back save nothing, except for a walk that's newly drawn.
 claim never uses crossings.save except [play.offer, play.retry]

@@ -1,10 +1,10 @@
 // Play that was saved when a refusal crossed out other steps than it does now.
 import test_tabs { css }
 import ./helpers { are_at, be_refused, crossing_key, gauge, heading, open_game, reload }
-import ./replay { resume }
+import ./replay { crossing_after, starts_afresh }
 import ./rules/crossing { Share }
 import ./rules/market
-import ./scene { Move, Scene }
+import ./scene { Move }
 
 // In Tea Sellers' Row, the last of these now strands you. It once took a refused 4 as well.
 const crossed_out: List<Move> = [:agreed(3), :agreed(4), :refused(3)]
@@ -16,12 +16,12 @@ test "an older save may go on bargaining where a counteroffer's crosses now stra
     ([:agreed(2)], 9, 1, 1),
     ([:refused(4), :retried, :agreed(3)], 3, 2, 2),
   ] {
-    trip = resume(Scene(:numbered(3)), crossed_out + later).journey
+    trip = crossing_after(3, crossed_out + later)?.journey else panic("it started afresh")
     expect (trip.you(), trip.tries, trip.refusals) == (you, tries, refusals)
   }
 
   // No play, old or new, could go on from here.
-  expect replay.starts_afresh(3, crossed_out + [:refused(4), :refused(4)])
+  expect starts_afresh(3, crossed_out + [:refused(4), :refused(4)])
 }
 
 // At first a refusal crossed out just the offered landing. Then it also crossed out each gap that
@@ -68,7 +68,7 @@ test "whatever an older game could have saved comes back" (rule: OlderRule, offe
   set_time_limit(120s)
   for number in 1..=8 {
     moves = older_moves(rule, market.crossing_at(number), offers)
-    expect resume(Scene(:numbered(number)), moves).moves == moves
+    expect (crossing_after(number, moves)?.moves else []) == moves
   }
 }
 

@@ -1,6 +1,6 @@
 // Whatever is being played: a named or night crossing, or a walk.
 import ./rules/crossing { Share }
-import ./scene { Scene }
+import ./scene { Move, Scene }
 import ./walk { Walk }
 
 pub type Outing = crossing(Scene) | walk(Walk)
@@ -12,17 +12,24 @@ pub fn Outing.scene(self) -> read Scene {
   }
 }
 
+pub fn Outing.moves(self) -> [Move] {
+  match self {
+    :crossing(played) => played.moves
+    :walk(walked) => walked.moves
+  }
+}
+
 // Returns false if the try is over, so that there was no answer.
-pub fn Outing.offer(edit self, share: Share) -> Bool {
-  claim result == (old @scene().journey.standing() == :bargaining)
+pub fn Outing.offer(edit self, share: Share, is_kept: Bool = false) -> Bool {
+  claim result == old @scene().journey.is_open(is_kept)
   claim match old self {
-    :crossing(was) => self is :crossing(now) and identical(now, was.after_offer(share, false))
-    :walk(was) => self is :walk(now) and identical(now, was.after_offer(share))
+    :crossing(was) => self is :crossing(now) and identical(now, was.after_offer(share, is_kept))
+    :walk(was) => self is :walk(now) and identical(now, was.after_offer(share, is_kept))
   }
 
   match edit self {
-    :crossing(played) => played.offer(share)
-    :walk(walked) => walked.offer(share)
+    :crossing(played) => played.offer(share, is_kept)
+    :walk(walked) => walked.offer(share, is_kept)
   }
 }
 

@@ -26,8 +26,8 @@ pub fn Event.seconds(self) -> F64 {
   }
 }
 
-// An offer of this share, with how it was answered, or a retry.
-pub type Move = agreed(Share) | refused(Share) | retried
+// An offer of this share, with how it was answered, or a retry. Only a walk goes on from a gate.
+pub type Move = agreed(Share) | refused(Share) | retried | went_on
 pub Move is Json
 
 // The page can only change a scene by the methods below.

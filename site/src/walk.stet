@@ -1,8 +1,7 @@
 // The Lantern Walk: a chain of drawn crossings, where refusals and retries burn oil.
-import json { Json }
 import ./rules/crossing { Share }
 import ./rules/drawn { Leg }
-import ./scene { Scene }
+import ./scene { Move, Scene }
 
 pub const full_lantern = 15
 const refusal_cost = 1
@@ -10,10 +9,6 @@ const retry_cost = 2
 const gate_refill = 3
 
 pub type Drops = Int where 0 <= it <= 15
-
-// A scene's move, or going on from a gate to the next crossing.
-pub type WalkMove = agreed(Share) | refused(Share) | retried | went_on
-pub WalkMove is Json
 
 // The page can only change a walk by the methods below.
 pub type Walk {
@@ -26,7 +21,7 @@ pub type Walk {
   // The gates that have counted.
   pub readonly gates: Int = 0,
   // All that has changed the walk since it was drawn, from which it can be made again.
-  pub readonly moves: List<WalkMove> = [],
+  pub readonly moves: List<Move> = [],
 }
   claim @scene.place == :drawn(@seed, @leg)
   // Each crossing behind you has counted once, and so has this one if you reached its gate lit.
@@ -117,9 +112,9 @@ pub fn Walk.go_on(edit self) -> Bool {
   true
 }
 
-pub spec fn Walk.after_offer(self, share: Share) -> Walk {
+pub spec fn Walk.after_offer(self, share: Share, is_kept: Bool) -> Walk {
   var walked = self
-  _ = walked.offer(share)
+  _ = walked.offer(share, is_kept)
   walked
 }
 

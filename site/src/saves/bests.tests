@@ -8,7 +8,6 @@ import ../helpers {
 import ../rules/drawn
 import ../rules/market { Number }
 import ../scene
-import ../walk
 
 with test_tabs
 
@@ -257,7 +256,7 @@ fn reach_gate(tab: BrowserTab, number: Number, tries: Int) -> Bests {
 }
 
 fn count_gates(tab: BrowserTab, seed: Int, gates: Int) -> Bests {
-  var moves = List<walk.WalkMove>()
+  var moves = List<scene.Move>()
   for leg in 1..=gates {
     if leg > 1 { moves.push(:went_on) }
     for share in drawn.crossing_from(seed, leg).route { moves.push(:agreed(share)) }

@@ -51,7 +51,9 @@ fn read(number: Number) -> SavedCrossing? {
 pub fn latest(number: Number) -> Scene {
   claim result.place == :numbered(number) and (result.is_fresh() or result.is_under_way())
 
-  replay.resume(Scene(:numbered(number)), read(number)?.moves else [])
+  fresh = Scene(:numbered(number))
+  found = read(number) else return fresh
+  if replay.resume(:crossing(fresh), found.moves) is some(:crossing(left)) { left } else { fresh }
 }
 
 pub fn under_way() -> Set<Int> {

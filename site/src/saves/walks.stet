@@ -1,11 +1,12 @@
 // The one walk that all tabs share. saving.stet says when it's saved.
 import json { Json }
-import ../retrace
-import ../walk { Walk, WalkMove }
+import ../replay
+import ../scene { Move }
+import ../walk { Walk }
 
 pub const key = "five-fingers-walk"
 
-data SavedWalk { seed: Int, moves: List<WalkMove> }
+data SavedWalk { seed: Int, moves: List<Move> }
 SavedWalk is Json { is_saved = true }
 
 // The walk that this tab couldn't save, and the text that the browser had instead.
@@ -40,7 +41,7 @@ fn has_moves(text: Text?) -> Bool { decode(text) is some(found) and not found.mo
 // The walk as it was left, unless there's none that can be read and that play could reach.
 pub fn latest() -> Walk? {
   found = try decode(latest_text())
-  retrace.resume(Walk(found.seed), found.moves)
+  if replay.resume(:walk(Walk(found.seed)), found.moves) is some(:walk(left)) { left } else { none }
 }
 
 // The same, to be played. An unsaved walk that has given way to it is forgotten, or else it would
