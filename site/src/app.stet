@@ -6,6 +6,7 @@ import ./gauge { Gauge }
 import ./guide { Instructions, Invitation, Title }
 import ./hands { Offers }
 import ./keys
+import ./outing { Outing }
 import ./play
 import ./replay
 import ./rules/crossing { Crossing }
@@ -22,6 +23,9 @@ import ./words
 // Every offer is the player's, made with a key, a tap on the path or one of the four hands.
 claim never uses Journey.offer except [play.offer, replay.resume]
 claim never uses play.offer except [keys.press, stage.click_path, hands.Offer]
+
+// A new offer gets no answer once the try is over.
+claim never uses Journey.offer except [Outing.offer_if_bargaining, replay.resume]
 
 // Offers are only made again from what was saved, so the page can't try their path that way.
 claim never uses replay.resume except [crossings.latest, walks.latest]

@@ -16,9 +16,9 @@ pub live current_walk: Walk? = if @playing is :walk(walked) { walked } else { no
 
 pub fn offer(share: Share) -> Bool {
   claim result == (old @playing.scene().journey.standing() == :bargaining)
-  claim identical(@playing, (old @playing).after_offer(share))
+  claim identical(@playing, if result { (old @playing).after_offer(share) } else { old @playing })
 
-  @playing.offer(share)
+  @playing.offer_if_bargaining(share)
 }
 
 pub fn retry() -> Retry {

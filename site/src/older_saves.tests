@@ -5,6 +5,7 @@ import ./replay { crossing_after, starts_afresh }
 import ./rules/crossing { Share }
 import ./rules/market
 import ./scene { Move }
+import ./walk { Walk }
 
 // In Tea Sellers' Row, the last of these now strands you. It once took a refused 4 as well.
 const crossed_out: List<Move> = [:agreed(3), :agreed(4), :refused(3)]
@@ -70,6 +71,13 @@ test "whatever an older game could have saved comes back" (rule: OlderRule, offe
     moves = older_moves(rule, market.crossing_at(number), offers)
     expect (crossing_after(number, moves)?.moves else []) == moves
   }
+}
+
+// The first refusal now strands you. The landing that was left had been offered in crossing 1.
+test "an older walk comes back, whatever was offered on an earlier crossing" {
+  across: List<Move> = [:agreed(3), :agreed(4), :agreed(2), :agreed(1), :went_on]
+  moves = across + [:agreed(4), :refused(1), :refused(1)]
+  expect replay.resume(:walk(Walk(14)), moves) is not none
 }
 
 test "an older save that a counteroffer's crosses strand comes back stranded, and takes no offer"

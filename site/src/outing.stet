@@ -19,18 +19,31 @@ pub fn Outing.moves(self) -> [Move] {
   }
 }
 
-// Returns false if the try is over, so that there was no answer.
-pub fn Outing.offer(edit self, share: Share, is_kept: Bool = false) -> Bool {
-  claim result == old @scene().journey.is_open(is_kept)
+pub fn Outing.offer(edit self, share: Share) {
+  proved require @scene().journey.can_be_answered()
   claim match old self {
-    :crossing(was) => self is :crossing(now) and identical(now, was.after_offer(share, is_kept))
-    :walk(was) => self is :walk(now) and identical(now, was.after_offer(share, is_kept))
+    :crossing(was) => self is :crossing(now) and identical(now, was.after_offer(share))
+    :walk(was) => self is :walk(now) and identical(now, was.after_offer(share))
   }
 
   match edit self {
-    :crossing(played) => played.offer(share, is_kept)
-    :walk(walked) => walked.offer(share, is_kept)
+    :crossing(played) => played.offer(share)
+    :walk(walked) => walked.offer(share)
   }
+}
+
+// The player's offer. Returns false if the try is over, so that there was no answer.
+pub fn Outing.offer_if_bargaining(edit self, share: Share) -> Bool {
+  claim result == (old @scene().journey.standing() == :bargaining)
+  claim if result {
+    identical(self, (old self).after_offer(share))
+  } else {
+    identical(self, old self)
+  }
+
+  if @scene().journey.standing() != :bargaining { return false }
+  @offer(share)
+  true
 }
 
 // A retry is a move, unless you're at the gate or nothing has happened since the last one. Then a
@@ -66,8 +79,10 @@ pub fn Outing.go_on(edit self) -> Bool {
 }
 
 pub spec fn Outing.after_offer(self, share: Share) -> Outing {
+  require @scene().journey.can_be_answered()
+
   var outing = self
-  _ = outing.offer(share)
+  outing.offer(share)
   outing
 }
 

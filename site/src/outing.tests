@@ -1,10 +1,36 @@
 import ./rules/drawn
+import ./rules/journey { Standing }
 import ./rules/market
+
+// Makes these offers, which end the try, and then finds that no other gets an answer.
+fn standing_after(take outing: Outing, offers: [Share]) -> Standing {
+  for share in offers { expect outing.offer_if_bargaining(share) }
+  left = copy outing
+  for share in 1..=4 {
+    expect not outing.offer_if_bargaining(share) and outing == left
+  }
+
+  outing.scene().journey.standing()
+}
+
+test "once you're stranded, fallen or at the gate, an offer gets no answer and changes nothing" {
+  expect standing_after(:crossing(Scene(:numbered(2))), [3, 4, 4]) == :stranded
+  expect standing_after(:crossing(Scene(:numbered(2))), [3, 4, 3]) == :stranded
+  expect standing_after(:crossing(Scene(:numbered(3))), [2]) == :fallen
+  expect standing_after(:crossing(Scene(:numbered(1))), [3, 1, 4, 2]) == :arrived
+  expect standing_after(:walk(Walk(3)), [2, 2, 4]) == :stranded
+  expect standing_after(:walk(Walk(3)), [1]) == :fallen
+  expect standing_after(:walk(Walk(3)), [2, 4, 3, 1]) == :arrived
+}
 
 // What a retry does after these offers, where a none is an earlier retry.
 fn last_retry(take outing: Outing, earlier: [Share?]) -> Retry {
   for offered in earlier {
-    if offered is some(share) { expect outing.offer(share) } else { _ = outing.retry() }
+    if offered is some(share) {
+      expect outing.offer_if_bargaining(share)
+    } else {
+      _ = outing.retry()
+    }
   }
 
   outing.retry()

@@ -46,7 +46,10 @@ test "after any play, a crossing comes back as it was left, unless it was made" 
   set_time_limit(120s)
   var stayed = Scene(:numbered(number))
   for offered in offers {
-    if offered is some(share) { _ = stayed.offer(share) } else { stayed.retry() }
+    match offered {
+      some(share) => if stayed.journey.standing() == :bargaining { stayed.offer(share) }
+      none => stayed.retry()
+    }
   }
 
   has_arrived = stayed.journey.standing() == :arrived

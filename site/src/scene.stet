@@ -77,46 +77,39 @@ pub fn Scene.is_under_way(self) -> Bool {
   not @moves.is_empty() and @journey.standing() != :arrived
 }
 
-// Returns false if the try is over, so that there was no answer.
-pub fn Scene.offer(edit self, share: Share, is_kept: Bool = false) -> Bool {
+pub fn Scene.offer(edit self, share: Share) {
+  proved require @journey.can_be_answered()
   spec was = old @journey
-  spec is_agreed = was.is_open(is_kept) and was.holds_them(was.them() + 5 - share)
-  claim result == was.is_open(is_kept)
-  claim if result { identical(@before, was) } else { identical(self, old self) }
-  claim @place == old @place and @last_try == old @last_try
+  claim identical(@before, was) and @place == old @place and @last_try == old @last_try
 
   // Only an agreed offer moves anyone.
-  claim if is_agreed {
+  claim if was.holds_them(was.them() + 5 - share) {
     @journey.you() == was.you() + share and @journey.them() == was.them() + 5 - share
   } else {
     @journey.you() == was.you() and @journey.them() == was.them()
   }
 
   // The event is their own answer, with a pulse for each finger that they ask for.
-  claim if result {
-    match was.answer_to(share) {
-      :clasp => @event == :leapt(share)
-      :squeeze(some(asked)) => @event == :refused(asked)
-      :squeeze(none) => false
-    }
+  claim match was.answer_to(share) {
+    :clasp => @event == :leapt(share)
+    :squeeze(some(asked)) => @event == :refused(asked)
+    :squeeze(none) => false
   }
 
   // So all that Journey.offer claims, of the cloth and the counts, holds for the scene too.
-  claim identical(@journey, was.after_offer(share, is_kept))
+  claim identical(@journey, was.after_offer(share))
 
   // It's under way from the first answer until the last leap is agreed.
-  claim if result { @is_under_way() == (@journey.standing() != :arrived) }
+  claim @is_under_way() == (@journey.standing() != :arrived)
 
   before = copy @journey
-  answer = @journey.offer(share, is_kept) else return false
+  answer = @journey.offer(share)
   @before = before
   @moves.push(if answer == :clasp { :agreed(share) } else { :refused(share) })
   @event = match answer {
     :clasp => :leapt(share)
     :squeeze(pulses) => :refused(pulses else panic("a refusal has a counteroffer"))
   }
-
-  true
 }
 
 pub fn Scene.retry(edit self) {
@@ -147,9 +140,11 @@ pub fn Scene.retry(edit self) {
   @event = :started
 }
 
-pub spec fn Scene.after_offer(self, share: Share, is_kept: Bool) -> Scene {
+pub spec fn Scene.after_offer(self, share: Share) -> Scene {
+  require @journey.can_be_answered()
+
   var scene = self
-  _ = scene.offer(share, is_kept)
+  scene.offer(share)
   scene
 }
 

@@ -9,14 +9,15 @@ test "any number has a crossing, and after any moves it can still be made" (
   var played = Scene(:numbered(number))
   for move in moves {
     match move {
-      :offer(share) => _ = played.offer(share)
+      :offer(share) => if played.journey.standing() == :bargaining { played.offer(share) }
       :retry => played.retry()
     }
   }
 
   played.retry()
   for share in market.crossing_at(number).route {
-    expect played.offer(share)
+    expect played.journey.standing() == :bargaining
+    played.offer(share)
     expect played.event == :leapt(share)
   }
 

@@ -34,9 +34,9 @@ fn landing(scene: Scene) -> List<Cue> {
 
 test "a squeeze has a beat for each pulse, and a leap has a note for each finger" {
   var shown = Scene(:numbered(1))
-  _ = shown.offer(4)
+  shown.offer(4)
   expect cues(shown).map(cue => cue.sound) == [:pulse, :pulse]
-  _ = shown.offer(3)
+  shown.offer(3)
   expect cues(shown).map(cue => cue.sound)
     == [:pluck(5), :pluck(0), :pluck(6), :pluck(1), :pluck(7), :footfall]
 }

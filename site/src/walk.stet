@@ -47,31 +47,28 @@ fn Walk.is_at_gate(self) -> Bool { @scene.journey.standing() == :arrived }
 pub fn Walk.has_ended(self) -> Bool { @is_at_gate() and not @is_lit() }
 pub fn Walk.is_under_way(self) -> Bool { not @moves.is_empty() and not @has_ended() }
 
-// Returns false if the try is over, so that there was no answer.
-pub fn Walk.offer(edit self, share: Share, is_kept: Bool = false) -> Bool {
+pub fn Walk.offer(edit self, share: Share) {
+  proved require @scene.journey.can_be_answered()
   spec was = old @scene.journey
-  spec is_open = was.is_open(is_kept)
-  spec is_refused = is_open and not was.holds_them(was.them() + 5 - share)
+  spec is_refused = not was.holds_them(was.them() + 5 - share)
   spec is_last_leap = was.you() + share == was.gate() and was.them() + 5 - share == was.gate()
-  spec does_count = is_open and is_last_leap and old @oil > 0
+  spec does_count = is_last_leap and old @oil > 0
 
   // Lit or dark, the partner and the cloth are just as in any other crossing.
-  claim result == is_open
-  claim identical(@scene, (old @scene).after_offer(share, is_kept))
+  claim identical(@scene, (old @scene).after_offer(share))
   claim @seed == old @seed and @leg == old @leg
-  claim if not result { identical(self, old self) }
 
   claim if is_refused { @oil == max(old @oil - 1, 0) }
   claim if does_count { @oil == min(old @oil + 3, 15) }
   claim if not is_refused and not does_count { @oil == old @oil }
   claim @gates == old @gates + (if does_count { 1 } else { 0 })
 
-  if not @scene.offer(share, is_kept) { return false }
+  @scene.offer(share)
   @oil_before = @oil
   if @scene.event is :refused(_) {
     @moves.push(:refused(share))
     @oil = max(@oil - refusal_cost, 0)
-    return true
+    return
   }
 
   @moves.push(:agreed(share))
@@ -79,8 +76,6 @@ pub fn Walk.offer(edit self, share: Share, is_kept: Bool = false) -> Bool {
     @gates += 1
     @oil = min(@oil + gate_refill, full_lantern)
   }
-
-  true
 }
 
 // Returns false if nothing has changed.
@@ -112,9 +107,11 @@ pub fn Walk.go_on(edit self) -> Bool {
   true
 }
 
-pub spec fn Walk.after_offer(self, share: Share, is_kept: Bool) -> Walk {
+pub spec fn Walk.after_offer(self, share: Share) -> Walk {
+  require @scene.journey.can_be_answered()
+
   var walked = self
-  _ = walked.offer(share, is_kept)
+  walked.offer(share)
   walked
 }
 

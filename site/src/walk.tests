@@ -1,12 +1,13 @@
 // `follow` is the next leap of the way across, and `finish` is all that are left of it.
 type Wish = offer(Share) | retry | go_on | follow | finish
 
-// The rules for the oil, on a crossing's bare footing. It's only told whether an offer
-// was answered at all.
+// The rules for the oil, on a crossing's bare footing. It's only told whether the try is
+// over.
 data Model { oil: Int = 15, gates: Int = 0, leg: Leg = 1, you: Int = 0, them: Int = 0 }
 
 fn offer_both(edit walked: Walk, edit model: Model, share: Share) {
-  if not walked.offer(share) { return }
+  if walked.scene.journey.standing() != :bargaining { return }
+  walked.offer(share)
   laid = drawn.crossing_from(walked.seed, model.leg)
   if not laid.theirs.has(model.them + 5 - share) {
     if model.oil > 0 { model.oil -= 1 }
@@ -61,13 +62,20 @@ test "the oil and the gates follow a plain model, and any crossing can still be 
   expect walked.is_at_gate()
 }
 
+fn offer_each(edit walked: Walk, offers: [Share]) {
+  for share in offers {
+    expect walked.scene.journey.standing() == :bargaining
+    walked.offer(share)
+  }
+}
+
 test "a retry burns the last drop, and the gate then counts nothing and ends the walk" {
   var walked = Walk(3)
   expect not walked.is_under_way()
-  for _ in 0..14 { expect walked.offer(4) }
-  expect walked.offer(2) and walked.oil == 1
+  offer_each(edit walked, List.filled(14, Share(4)) + [2])
+  expect walked.oil == 1
   expect walked.retry() and walked.oil == 0 and walked.is_under_way()
-  for share in [4, 2, 4, 3, 1] { expect walked.offer(share) }
+  offer_each(edit walked, [4, 2, 4, 3, 1])
   expect (walked.oil, walked.gates) == (0, 0) and walked.has_ended() and not walked.is_under_way()
   expect not walked.retry() and not walked.go_on()
 }

@@ -1,6 +1,10 @@
 fn status_after(number: market.Number, offers: [Share]) -> Text {
   var shown = Scene(:numbered(number))
-  for share in offers { expect shown.offer(share) }
+  for share in offers {
+    expect shown.journey.standing() == :bargaining
+    shown.offer(share)
+  }
+
   status(shown, false)
 }
 

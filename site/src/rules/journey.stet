@@ -6,6 +6,7 @@ import ./partner { Answer }
 // What the player knows about one step of the partner's path.
 pub type Feeling = unknown | footing | gap
 
+// The try is over unless you're bargaining.
 pub type Standing = bargaining | fallen | stranded | arrived
 
 pub type Journey {
@@ -14,10 +15,8 @@ pub type Journey {
   pub readonly taken: List<Share> = [],
   pub readonly tries: Int = 1,
   pub readonly refusals: Int = 0,
-  // The steps of their path that were offered or asked for, in any try.
-  felt: Set<Int> = Set(),
-  // The gaps that a counteroffer has passed over, in any try.
-  passed_over: Set<Int> = Set(),
+  // The steps of their path that have a stain or a cross, from any try.
+  marked: Set<Int> = Set(),
 }
   // Whatever is offered, the partner never falls.
   claim @crossing.theirs.has(5 * @taken.size - distance(@taken))
@@ -33,13 +32,18 @@ pub fn Journey.new(crossing: Crossing) -> Journey {
 pub spec fn Journey.is_on(self, crossing: Crossing) -> Bool { identical(@crossing, crossing) }
 pub spec fn Journey.holds_them(self, step: Int) -> Bool { @crossing.theirs.has(step) }
 
+// You haven't fallen, and they have a leap left to make.
+pub spec fn Journey.can_be_answered(self) -> Bool { @holds_you(@you()) and @them() < @gate() }
+
 pub spec fn Journey.answer_to(self, share: Share) -> Answer {
   partner.answer(@crossing.theirs, @them(), rest(share))
 }
 
-pub spec fn Journey.after_offer(self, share: Share, is_kept: Bool) -> Journey {
+pub spec fn Journey.after_offer(self, share: Share) -> Journey {
+  require @can_be_answered()
+
   var journey = self
-  _ = journey.offer(share, is_kept)
+  _ = journey.offer(share)
   journey
 }
 
@@ -65,12 +69,10 @@ pub fn Journey.holds_you(self, step: Int) -> Bool { @crossing.yours.has(step) }
 pub fn Journey.feeling(self, step: Int) -> Feeling {
   claim if result == :footing { @crossing.theirs.has(step) }
   claim if result == :gap { not @crossing.theirs.has(step) }
-  spec is_unmarked = not @felt.has(step) and not @passed_over.has(step)
   claim (result == :unknown)
-    == (0 < step < @gate() and is_unmarked and (@you() != @gate() or @them() != @gate()))
+    == (0 < step < @gate() and not @marked.has(step) and (@you() != @gate() or @them() != @gate()))
 
-  is_marked = @felt.has(step) or @passed_over.has(step)
-  is_known = step <= 0 or step >= @gate() or is_marked or @has_arrived()
+  is_known = step <= 0 or step >= @gate() or @marked.has(step) or @has_arrived()
   if not is_known { return :unknown }
   if @crossing.theirs.has(step) { :footing } else { :gap }
 }
@@ -95,6 +97,7 @@ spec fn Journey.is_at_dead_end(self) -> Bool {
 pub fn Journey.standing(self) -> Standing {
   claim (result == :arrived) == (@you() == @gate() and @them() == @gate())
   claim (result == :fallen) == not @crossing.yours.has(@you())
+  claim if result == :bargaining { @can_be_answered() }
 
   // A try is never called off while some leap could still land you both.
   claim if result == :stranded { @is_at_dead_end() }
@@ -112,39 +115,17 @@ pub fn Journey.standing(self) -> Standing {
   if has_hope { :bargaining } else { :stranded }
 }
 
-// Whether an offer gets an answer. One that `is_kept` is being made again from a save, which may be
-// from before counteroffers crossed anything out. So those crosses alone don't end its try.
-pub fn Journey.is_open(self, is_kept: Bool) -> Bool {
-  claim if not is_kept { result == (@standing() == :bargaining) }
-  claim if is_kept {
-    result
-      == (@standing() is :bargaining | :stranded and any share in 1..=4 {
-        step = @them() + 5 - share
-        @holds_you(@you() + share)
-          and (@holds_them(step) or (step < @gate() and not @felt.has(step)))
-      })
-  }
-
-  if @standing() != :stranded { return @standing() == :bargaining }
-  is_kept and shares.any(share => {
-    step = @them() + rest(share)
-    @holds_you(@you() + share) and step < @gate() and not @felt.has(step)
-  })
-}
-
-// Offers to take `share` and leave them the rest. Once a try is over, there's no answer.
-pub fn Journey.offer(edit self, share: Share, is_kept: Bool = false) -> Answer? {
-  spec is_open = old @is_open(is_kept)
-  spec they_would_land = (old @crossing).theirs.has(old @them() + 5 - share)
-  claim (result is none) == not is_open
-  claim (result is some(:clasp)) == (is_open and they_would_land)
-  claim if result is some(answer) { answer == old @answer_to(share) }
+// Offers to take `share` and leave them the rest.
+pub fn Journey.offer(edit self, share: Share) -> Answer {
+  proved require @can_be_answered()
+  claim (result == :clasp) == (old @crossing).theirs.has(old @them() + 5 - share)
+  claim result == old @answer_to(share)
 
   // A refusal always comes with a counteroffer.
-  claim result is not some(:squeeze(none))
+  claim result is not :squeeze(none)
 
   // You jump only when both agree, and the two jumps then add up to five.
-  claim if result is some(:clasp) {
+  claim if result == :clasp {
     @you() == old @you() + share
       and @them() == old @them() + 5 - share
       and @taken == old @taken + [share]
@@ -153,15 +134,14 @@ pub fn Journey.offer(edit self, share: Share, is_kept: Bool = false) -> Answer? 
   }
 
   // A refusal teaches you of a gap, and its pulses teach you of a footing.
-  claim if result is some(:squeeze(_)) { @feeling(@them() + 5 - share) == :gap }
-  claim if result is some(:squeeze(some(pulses))) { @feeling(@them() + pulses) == :footing }
-  claim every step in old @felt { @felt.has(step) }
-  claim every step in old @passed_over { @passed_over.has(step) }
+  claim if result is :squeeze(_) { @feeling(@them() + 5 - share) == :gap }
+  claim if result is :squeeze(some(pulses)) { @feeling(@them() + pulses) == :footing }
+  claim every step in old @marked { @marked.has(step) }
   claim identical(@crossing, old @crossing)
 
   // Each other landing that's as close to the offered one as theirs is crossed out, unless it's a
   // longer leap that ties with theirs.
-  claim if result is some(:squeeze(some(pulses))) {
+  claim if result is :squeeze(some(pulses)) {
     every leap in 1..=4 {
       (off, asked_off) = ((leap - (5 - share)).abs(), (pulses - (5 - share)).abs())
       is_longer_tie = off == asked_off and leap > pulses
@@ -172,11 +152,11 @@ pub fn Journey.offer(edit self, share: Share, is_kept: Bool = false) -> Answer? 
   }
 
   // A clasp teaches you of their landing. Short of the gate, no answer marks anything more.
-  claim if result is some(:clasp) { @feeling(@them()) == :footing }
+  claim if result == :clasp { @feeling(@them()) == :footing }
   claim every step: Int {
-    is_offered = result is not none and step == old @them() + 5 - share
-    is_asked_for = result is some(:squeeze(some(pulses))) and step == old @them() + pulses
-    is_passed_over = result is some(:squeeze(some(pulses)))
+    is_offered = step == old @them() + 5 - share
+    is_asked_for = result is :squeeze(some(pulses)) and step == old @them() + pulses
+    is_passed_over = result is :squeeze(some(pulses))
       and 1 <= step - old @them() <= 4
       and (step - old @them() - (5 - share)).abs() <= (pulses - (5 - share)).abs()
       and @feeling(step) == :gap
@@ -188,7 +168,7 @@ pub fn Journey.offer(edit self, share: Share, is_kept: Bool = false) -> Answer? 
   }
 
   // A tie leaves the longer landing as it was.
-  claim if result is some(:squeeze(some(pulses))) and (share, pulses) is (3, 1) | (2, 2) {
+  claim if result is :squeeze(some(pulses)) and (share, pulses) is (3, 1) | (2, 2) {
     @feeling(@them() + pulses + 2) == (old self).feeling(@them() + pulses + 2)
   }
 
@@ -200,24 +180,20 @@ pub fn Journey.offer(edit self, share: Share, is_kept: Bool = false) -> Answer? 
     is_new_mark or @feeling(step) == (old self).feeling(step)
   }
 
-  claim if result is none { identical(self, old self) }
-
   // Each refusal is counted once, and no offer costs a try.
-  claim @refusals == old @refusals + (if result is some(:squeeze(_)) { 1 } else { 0 })
+  claim @refusals == old @refusals + (if result is :squeeze(_) { 1 } else { 0 })
   claim @tries == old @tries
-
-  if not @is_open(is_kept) { return none }
 
   them = @them()
   answer = partner.answer(@crossing.theirs, them, rest(share))
-  @felt.add(them + rest(share))
+  @marked.add(them + rest(share))
   match answer {
     :clasp => @taken.push(share)
     :squeeze(pulses) => {
       @refusals += 1
       if pulses is some(asked) {
-        @felt.add(them + asked)
-        @passed_over.extend(partner.passed_over(them, rest(share), asked))
+        @marked.add(them + asked)
+        @marked.extend(partner.passed_over(them, rest(share), asked))
       }
     }
   }
@@ -227,16 +203,11 @@ pub fn Journey.offer(edit self, share: Share, is_kept: Bool = false) -> Answer? 
 
 // The cloth tells nothing that your partner didn't. Take any two who stand at the same step, and
 // answer an offer alike. Whatever their paths, a step that looked the same for both still does.
-pub proof fn marks_follow_from_the_answer(
-  one: Journey,
-  other: Journey,
-  share: Share,
-  is_kept: Bool,
-) {
-  require one.is_open(is_kept) and other.is_open(is_kept)
+pub proof fn marks_follow_from_the_answer(one: Journey, other: Journey, share: Share) {
+  require one.can_be_answered() and other.can_be_answered()
   require one.them() == other.them() and one.answer_to(share) == other.answer_to(share)
-  claim if short_of_gate(one, share, is_kept) is some(one_after)
-      and short_of_gate(other, share, is_kept) is some(other_after) {
+  claim if short_of_gate(one, share) is some(one_after)
+      and short_of_gate(other, share) is some(other_after) {
     every step: Int {
       if one.feeling(step) == other.feeling(step) {
         one_after.feeling(step) == other_after.feeling(step)
@@ -246,9 +217,11 @@ pub proof fn marks_follow_from_the_answer(
 }
 
 // The journey after this offer, unless that brings you both to the gate, where the shawl lifts.
-fn short_of_gate(earlier: Journey, share: Share, is_kept: Bool) -> Journey? {
+fn short_of_gate(earlier: Journey, share: Share) -> Journey? {
+  proved require earlier.can_be_answered()
+
   var journey = earlier
-  _ = journey.offer(share, is_kept)
+  _ = journey.offer(share)
   if journey.standing() == :arrived { none } else { journey }
 }
 
@@ -256,8 +229,7 @@ fn short_of_gate(earlier: Journey, share: Share, is_kept: Bool) -> Journey? {
 // you had left the start.
 pub fn Journey.retry(edit self) {
   claim @you() == 0 and @them() == 0
-  claim identical(@felt, old @felt) and identical(@crossing, old @crossing)
-  claim identical(@passed_over, old @passed_over)
+  claim identical(@marked, old @marked) and identical(@crossing, old @crossing)
   claim @tries == old @tries + (if old @you() > 0 { 1 } else { 0 })
   claim @refusals == old @refusals
 
@@ -275,7 +247,7 @@ pub fn Journey.cross(edit self) {
   for leaps, share in crossing.route {
     invariant identical(@crossing, crossing) and @taken == crossing.route[..leaps]
 
-    _ = @offer(share)
+    if @standing() == :bargaining { _ = @offer(share) }
   }
 }
 
@@ -285,6 +257,6 @@ pub fn Journey.try_each_leap(edit self) {
   claim if old @standing() == :bargaining and old @is_at_dead_end() { @standing() == :stranded }
 
   for share in 1..=4 {
-    if @holds_you(@you() + share) { _ = @offer(share) }
+    if @standing() == :bargaining and @holds_you(@you() + share) { _ = @offer(share) }
   }
 }

@@ -3,6 +3,13 @@
 //   theirs  # . # # . . . # . # #
 fn sample() -> Journey { Journey(Crossing.around([2, 1, 3, 4], [5, 7], [2])) }
 
+// Makes these offers until the try is over.
+fn offer_each(edit journey: Journey, offers: [Share]) {
+  for share in offers {
+    if journey.standing() == :bargaining { _ = journey.offer(share) }
+  }
+}
+
 // What's known of each step of their path, with ? for one that's hidden.
 fn cloth(journey: Journey) -> Text {
   List.filled_by(journey.gate() + 1, step => Text(mark(journey.feeling(step)))).join("")
@@ -25,13 +32,13 @@ test "their path begins hidden, and each answer shows only the steps that it's a
 
 test "a clasp moves both travelers, by five steps in all" {
   var journey = sample()
-  expect journey.offer(3) == some(:clasp)
+  expect journey.offer(3) == :clasp
   expect (journey.you(), journey.them()) == (3, 2)
 }
 
 test "a refusal moves nobody, and tells of one gap and one footing" {
   var journey = sample()
-  expect journey.offer(4) == some(:squeeze(2))
+  expect journey.offer(4) == :squeeze(2)
   expect (journey.you(), journey.them(), journey.refusals) == (0, 0, 1)
   expect [1, 2, 3, 4].map(step => journey.feeling(step)) == [:gap, :footing, :unknown, :unknown]
 }
@@ -40,7 +47,7 @@ test "a refusal moves nobody, and tells of one gap and one footing" {
 fn cloth_after(theirs: Str, route: crossing.Route, offers: List<Share>) -> Text {
   steps = List.filled_by(theirs.size, step => step)
   var journey = Journey(Crossing.around(route, steps, steps.filter(step => theirs[step] == '#')))
-  for share in offers { _ = journey.offer(share) }
+  offer_each(edit journey, offers)
   cloth(journey)
 }
 
@@ -88,7 +95,9 @@ test "the cloth follows a plain model, through any offers and retries" (
   for offered in offers {
     them = journey.them()
     if offered is some(share) {
-      if journey.offer(share) is some(answer) { mark_answer(edit marks, them, share, answer) }
+      if journey.standing() == :bargaining {
+        mark_answer(edit marks, them, share, journey.offer(share))
+      }
     } else {
       journey.retry()
     }
@@ -100,15 +109,15 @@ test "the cloth follows a plain model, through any offers and retries" (
 
 test "a counteroffer's crosses can strand you, though you never offered the leap that you could land" {
   var journey = sample()
-  for share in [3, 4] { _ = journey.offer(share) }
-  expect journey.offer(4) == some(:squeeze(4))
-  expect (journey.standing(), journey.refusals) == (:stranded, 1) and journey.offer(3) is none
+  offer_each(edit journey, [3, 4])
+  expect journey.offer(4) == :squeeze(4)
+  expect (journey.standing(), journey.refusals) == (:stranded, 1)
 }
 
 test "they agree to a leap that drops you, since they can't see your path" {
   var journey = Journey(Crossing.around([2, 3], [], [4]))
-  expect journey.offer(1) == some(:clasp)
-  expect journey.standing() == :fallen and journey.offer(4) is none
+  expect journey.offer(1) == :clasp
+  expect journey.standing() == :fallen
 }
 
 test "taking too much strands you, but only once they've refused the one leap that you can make" {
@@ -116,21 +125,20 @@ test "taking too much strands you, but only once they've refused the one leap th
   _ = journey.offer(3)
   _ = journey.offer(4)
   expect journey.standing() == :bargaining
-  expect journey.offer(3) == some(:squeeze(4))
+  expect journey.offer(3) == :squeeze(4)
   expect journey.standing() == :stranded
 }
 
-test "at a dead end, trying each leap strands you, and then there are no more answers" {
+test "at a dead end, trying each leap strands you" {
   var journey = sample()
-  for share in [3, 4] { _ = journey.offer(share) }
+  offer_each(edit journey, [3, 4])
   journey.try_each_leap()
   expect (journey.you(), journey.them(), journey.standing()) == (7, 3, :stranded)
-  expect journey.offer(1) is none
 }
 
 test "reaching the gate alone isn't arriving" {
   var journey = Journey(Crossing.around([2, 3, 2, 3], [4, 8], [1, 2]))
-  for share in [4, 4, 2] { expect journey.offer(share) == some(:clasp) }
+  for share in [4, 4, 2] { expect journey.offer(share) == :clasp }
   expect (journey.you(), journey.them(), journey.standing()) == (10, 5, :stranded)
 }
 
@@ -149,7 +157,7 @@ test "after any offers it can still be crossed, which shows their whole path" (
   offers: List<Share>,
 ) {
   var journey = sample()
-  for share in offers { _ = journey.offer(share) }
+  offer_each(edit journey, offers)
   journey.cross()
   expect journey.standing() == :arrived
   expect [4, 5, 6, 7, 8, 9].filter(step => journey.feeling(step) == :gap) == [4, 5, 6, 8]
