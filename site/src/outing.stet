@@ -79,8 +79,6 @@ pub fn Outing.go_on(edit self) -> Bool {
 }
 
 pub spec fn Outing.after_offer(self, share: Share) -> Outing {
-  require @scene().journey.can_be_answered()
-
   var outing = self
   outing.offer(share)
   outing

@@ -45,12 +45,17 @@ fn can_be_taken_up(left: Outing) -> Bool {
 data Replay { outing: Outing, older: OlderCloth = OlderCloth() }
 
 fn Replay.offer(edit self, share: Share) {
+  spec is_answered = (old @older).allows_offer((old @outing).scene().journey)
+  claim identical(@outing, if is_answered { (old @outing).after_offer(share) } else { old @outing })
+
   if not @older.allows_offer(@outing.scene().journey) { return }
   @older.mark(@outing.scene().journey, share)
   @outing.offer(share)
 }
 
 fn Replay.retry(edit self) {
+  claim identical(@outing, (old @outing).after_retry())
+
   if starts_afresh_on_retry(@outing) { @older = OlderCloth() }
   _ = @outing.retry()
 }
@@ -60,6 +65,8 @@ fn starts_afresh_on_retry(outing: Outing) -> Bool {
 }
 
 fn Replay.go_on(edit self) {
+  claim identical(@outing, (old @outing).after_going_on())
+
   if @outing.go_on() { @older = OlderCloth() }
 }
 
@@ -70,16 +77,10 @@ spec fn is_same_outing(one: Outing, other: Outing) -> Bool {
   }
 }
 
-spec fn is_fresh(outing: Outing) -> Bool {
-  match outing {
-    :crossing(played) => identical(played, Scene(played.place))
-    :walk(walked) => walked.moves.is_empty()
-  }
-}
-
 // After any moves, a walk or a crossing that's under way comes back just as it was left.
 pub proof fn comes_back_the_same(fresh: Outing, moves: [Move]) {
-  require is_fresh(fresh)
+  require fresh.moves().is_empty()
+  require if fresh is :crossing(played) { identical(played, Scene(played.place)) }
   claim if after_moves(fresh, moves) is some(made) and can_be_taken_up(made.outing) {
     if resume(fresh, made.outing.moves()) returns found { identical(found, some(made.outing)) }
   }
@@ -96,7 +97,8 @@ pub proof fn is_offered_again_the_same(outing: Outing, older: OlderCloth, share:
 }
 
 proof fn records_its_moves(fresh: Outing, moves: [Move]) {
-  require is_fresh(fresh)
+  require fresh.moves().is_empty()
+  require if fresh is :crossing(played) { identical(played, Scene(played.place)) }
   claim if after_moves(fresh, moves) is some(made) {
     is_same_outing(made.outing, fresh)
       and identical(after_moves(fresh, made.outing.moves()), some(made))

@@ -141,8 +141,6 @@ pub fn Scene.retry(edit self) {
 }
 
 pub spec fn Scene.after_offer(self, share: Share) -> Scene {
-  require @journey.can_be_answered()
-
   var scene = self
   scene.offer(share)
   scene

@@ -108,8 +108,6 @@ pub fn Walk.go_on(edit self) -> Bool {
 }
 
 pub spec fn Walk.after_offer(self, share: Share) -> Walk {
-  require @scene.journey.can_be_answered()
-
   var walked = self
   walked.offer(share)
   walked

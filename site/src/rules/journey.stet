@@ -40,8 +40,6 @@ pub spec fn Journey.answer_to(self, share: Share) -> Answer {
 }
 
 pub spec fn Journey.after_offer(self, share: Share) -> Journey {
-  require @can_be_answered()
-
   var journey = self
   _ = journey.offer(share)
   journey
@@ -133,47 +131,35 @@ pub fn Journey.offer(edit self, share: Share) -> Answer {
     @taken == old @taken
   }
 
-  // A refusal teaches you of a gap, and its pulses teach you of a footing.
-  claim if result is :squeeze(_) { @feeling(@them() + 5 - share) == :gap }
-  claim if result is :squeeze(some(pulses)) { @feeling(@them() + pulses) == :footing }
-  claim every step in old @marked { @marked.has(step) }
-  claim identical(@crossing, old @crossing)
+  // A clasp stains their landing. It marks nothing else, unless the shawl lifts at the gate.
+  claim if result == :clasp {
+    @feeling(@them()) == :footing and every step: Int {
+      step == @them() or @standing() == :arrived or @feeling(step) == (old self).feeling(step)
+    }
+  }
 
-  // Each other landing that's as close to the offered one as theirs is crossed out, unless it's a
-  // longer leap that ties with theirs.
-  claim if result is :squeeze(some(pulses)) {
+  // A counteroffer stains the landing that they ask for. It crosses out each that they'd have asked
+  // for first: any that's closer to the offered one, or as close and shorter. The rest are left.
+  claim if result is :squeeze(some(asked)) {
     every leap in 1..=4 {
-      (off, asked_off) = ((leap - (5 - share)).abs(), (pulses - (5 - share)).abs())
-      is_longer_tie = off == asked_off and leap > pulses
-      if leap != pulses and off <= asked_off and not is_longer_tie {
-        @feeling(@them() + leap) == :gap
+      step = @them() + leap
+      (off, asked_off) = ((leap - (5 - share)).abs(), (asked - (5 - share)).abs())
+      if leap == asked {
+        @feeling(step) == :footing
+      } else if off < asked_off or (off == asked_off and leap < asked) {
+        @feeling(step) == :gap
+      } else {
+        @feeling(step) == (old self).feeling(step)
       }
     }
   }
 
-  // A clasp teaches you of their landing. Short of the gate, no answer marks anything more.
-  claim if result == :clasp { @feeling(@them()) == :footing }
-  claim every step: Int {
-    is_offered = step == old @them() + 5 - share
-    is_asked_for = result is :squeeze(some(pulses)) and step == old @them() + pulses
-    is_passed_over = result is :squeeze(some(pulses))
-      and 1 <= step - old @them() <= 4
-      and (step - old @them() - (5 - share)).abs() <= (pulses - (5 - share)).abs()
-      and @feeling(step) == :gap
-    is_offered
-      or is_asked_for
-      or is_passed_over
-      or @standing() == :arrived
-      or @feeling(step) == (old self).feeling(step)
-  }
+  // Whatever the rule for crosses, a refusal teaches you of its gap, and its pulses of a footing.
+  claim if result is :squeeze(_) { @feeling(@them() + 5 - share) == :gap }
+  claim if result is :squeeze(some(asked)) { @feeling(@them() + asked) == :footing }
 
-  // A tie leaves the longer landing as it was.
-  claim if result is :squeeze(some(pulses)) and (share, pulses) is (3, 1) | (2, 2) {
-    @feeling(@them() + pulses + 2) == (old self).feeling(@them() + pulses + 2)
-  }
-
-  // Whatever the rule for crosses, it shows nothing beyond their next four steps, and hides
-  // nothing.
+  // Whatever the rule, an answer shows nothing beyond their next four steps, and hides nothing.
+  claim every step in old @marked { @marked.has(step) }
   claim every step: Int {
     is_in_reach = old @them() < step <= old @them() + 4
     is_new_mark = (old self).feeling(step) == :unknown and (is_in_reach or @standing() == :arrived)
@@ -183,6 +169,7 @@ pub fn Journey.offer(edit self, share: Share) -> Answer {
   // Each refusal is counted once, and no offer costs a try.
   claim @refusals == old @refusals + (if result is :squeeze(_) { 1 } else { 0 })
   claim @tries == old @tries
+  claim identical(@crossing, old @crossing)
 
   them = @them()
   answer = partner.answer(@crossing.theirs, them, rest(share))
