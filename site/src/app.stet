@@ -1,6 +1,7 @@
 import icons { Icon }
 import widgets/tooltips { Tooltips }
 import ./chooser { Chooser }
+import ./clicks
 import ./game
 import ./gauge { Gauge }
 import ./guide { Instructions, Invitation, Title }
@@ -18,11 +19,14 @@ import ./saving
 import ./scene { Scene }
 import ./sound
 import ./stage { Stage }
+import ./viewport
 import ./words
 
 // Every offer is the player's, made with a key, a tap on the path or one of the four hands.
 claim never uses Journey.offer except [play.offer, replay.resume]
-claim never uses play.offer except [keys.press, stage.click_path, hands.Offer]
+claim never uses play.offer except [keys.press, clicks.click_path, clicks.click_hand]
+claim never uses clicks.click_path except [Stage]
+claim never uses clicks.click_hand except [hands.Offer]
 
 // A new offer gets no answer once the try is over.
 claim never uses Journey.offer except [Outing.offer_if_bargaining, replay.resume]
@@ -68,9 +72,9 @@ view Page() {
     <Stage/>
     if play.has_begun { <Heading/> } else { <Title/> }
     <footer
-      class.low={stage.frame.has_low_footer()}
+      class.low={viewport.frame.has_low_footer()}
       class.walking={play.has_begun and game.current_walk is not none}
-      style.min-height="{stage.frame.footer()}px"
+      style.min-height="{viewport.frame.footer()}px"
     >
       if play.has_begun {
         if game.current_walk is some(walked) { <Gauge walked={walked}/> }

@@ -1,5 +1,6 @@
 // The four offers, which are the four places where a hand of five fingers can part.
 import browser
+import ./clicks
 import ./play
 import ./rules/crossing { Share, rest, shares }
 import ./words
@@ -27,7 +28,6 @@ pub view Offers() {
 }
 
 view Offer(share: Share) {
-  // A double click is one offer, or none if its first click was on a button that has since gone.
   <button
     id="take-{share}"
     class="plain offer"
@@ -35,7 +35,7 @@ view Offer(share: Share) {
     aria-label="Take {share}, give {rest(share)}"
     aria-description={words.outlook(play.settled, share)}
     aria-disabled={play.is_in_the_air}
-    on.click={if event.click_count != 2 { play.offer(share) }}
+    on.click={clicks.click_hand(event, share)}
     on.pointerenter={play.point_at(:hand(share))}
     on.pointerleave={play.point_at(:nothing)}
     on.focus={play.point_at(:nothing)}

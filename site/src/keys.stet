@@ -1,8 +1,8 @@
 // The keyboard.
 import widgets/shortcuts { Command, Listener }
 import ./play
+import ./pointer
 import ./rules/crossing { Share }
-import ./stage
 
 type Wish = offer(Share) | aim_nearer | aim_farther | retry | look
 
@@ -29,8 +29,8 @@ pub fn press(event: KeyEvent) {
 
   match @listener.press(event, commands) else return {
     :offer(share) => play.offer(share)
-    :aim_nearer => focus_on(max((stage.aim() else 1) - 1, 1))
-    :aim_farther => focus_on(if stage.aim() is some(aim) { min(aim + 1, 4) } else { 1 })
+    :aim_nearer => focus_on(max((pointer.aim() else 1) - 1, 1))
+    :aim_farther => focus_on(if pointer.aim() is some(aim) { min(aim + 1, 4) } else { 1 })
     :retry => play.retry()
     :look => play.toggle_whole_crossing()
   }

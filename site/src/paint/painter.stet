@@ -23,7 +23,7 @@ import ./traveler
 
 // What's kept from frame to frame, for one crossing.
 pub type Painter {
-  pub readonly frame: Frame,
+  frame: Frame,
   pub readonly place: Place,
   layout: Layout,
   sky: Sky,
