@@ -51,6 +51,28 @@ main > header nav { display: flex; }
 main > header button { width: 42px; height: 42px; color: inherit; font-size: 20px; }
 main > header [aria-pressed="true"] { background: rgb(240 168 48 / 0.3); }
 
+@media (width < 440px) {
+  main > header h1 { font-size: clamp(16px, 5vw, 19px); }
+  main > header p { font-size: clamp(14px, 4.3vw, 16px); }
+  main > header button { width: clamp(28px, 10vw - 4px, 34px); min-width: 0; }
+}
+
+@media (height < 520px) {
+  main > header { padding-block: 4px 12px; }
+}
+
+/* The footer is tall here, so at 320 high there are just 43 pixels of sky above the shawl, and the
+   lowest are bright. */
+@media (width < 440px) and (height < 520px) {
+  main > header {
+    padding-block: 2px clamp(0px, 20vh - 62px, 12px);
+    background: linear-gradient(rgb(31 22 48 / 0.6) 75%, transparent);
+  }
+
+  main > header h1, main > header p { line-height: 1.1; }
+  main > header button { height: 38px; min-height: 0; }
+}
+
 .title {
   position: fixed;
   inset: 0 0 auto;
@@ -64,9 +86,10 @@ main > header [aria-pressed="true"] { background: rgb(240 168 48 / 0.3); }
 .title h1 { margin: 0; font-size: clamp(30px, min(8.5vw, 8vh), 96px); font-weight: 400; letter-spacing: 0; line-height: 1.1; }
 .title p { margin: 4px 0 0; color: inherit; font-size: clamp(16px, 2.5vh, 24px); font-style: italic; text-wrap: balance; }
 
-/* The words and the offers, on the ground. */
+/* The words and the offers, on the ground, as they are in a large window. */
 
 main > footer {
+  --hand-size: 76px;
   position: fixed;
   inset: auto 0 0;
   display: grid;
@@ -76,7 +99,6 @@ main > footer {
   text-align: center;
 }
 
-main > footer.low { grid-template: 1fr / 1fr 1fr; gap: 12px; padding: 6px 12px; }
 main > footer p { margin: 0; font-size: clamp(16px, 1.7vw, 21px); line-height: 1.25; text-wrap: balance; }
 .invitation { max-width: 36em; }
 .told { font-style: italic; }
@@ -104,7 +126,11 @@ main > footer p { margin: 0; font-size: clamp(16px, 1.7vw, 21px); line-height: 1
 .offer.refused { border-style: dashed; background: none; }
 .offer.refused svg { opacity: 0.35; }
 .offer.refused .terms { opacity: 0.7; text-decoration: line-through; }
-.offer svg { width: 76px; height: 76px; }
+.offer svg { width: var(--hand-size); height: var(--hand-size); }
+
+@media (hover: hover) {
+  .offer:hover { border-color: var(--ochre); background: rgb(240 168 48 / 0.16); }
+}
 
 .terms { display: grid; line-height: 1.15; white-space: nowrap; }
 .terms b { color: var(--ochre); font-size: 22px; }
@@ -119,8 +145,6 @@ main > footer p { margin: 0; font-size: clamp(16px, 1.7vw, 21px); line-height: 1
 /* A walk's gauge shares the footer, which can't grow without covering the path. */
 
 main > footer.walking { grid-template-rows: auto 1fr minmax(94px, auto); gap: 2px; padding-block: 2px 10px; }
-main > footer.walking.low { grid-template: auto 1fr / 1fr 1fr; gap: 2px 8px; padding: 2px 8px 4px; }
-main > footer.walking.low > p { grid-area: 1 / 1 / 3; }
 
 .gauge { display: flex; align-items: center; gap: 0.6em; min-height: 30px; font-size: clamp(16px, 1.6vw, 20px); line-height: 1; white-space: nowrap; }
 .gauge b { font-weight: 400; }
@@ -130,12 +154,60 @@ main > footer.walking.low > p { grid-area: 1 / 1 / 3; }
 .gauge .burnt { fill: transparent; stroke: rgb(248 234 210 / 0.5); scale: 0.65; }
 .gauge button { min-height: 0; padding: 0.3em 0.7em; font-size: inherit; line-height: 1; }
 .gauge.out .drops { color: inherit; }
-.low .gauge svg { width: clamp(80px, 42vw - 110px, 240px); }
 
 @media (prefers-reduced-motion: no-preference) {
   .gauge path { transition: fill 0.9s, stroke 0.9s, scale 0.9s cubic-bezier(0.3, 4, 0.5, 1); }
   .gauge .burnt { transition-timing-function: ease-in, ease-in, cubic-bezier(0.2, -4, 0.6, 1); }
 }
+
+/* The footer in a smaller window. Each size has just one of these layouts:
+
+     width:            under 380   380 to 439   440 to 719   720 and up
+     520 high and up   cramped     narrow       small        large
+     under 520 high    cramped     cramped      low          low
+
+   All but large begin with the rules for small. Narrow, cramped and low then each have their own,
+   which win over those, and never meet one another.
+
+   The class `low` comes from Frame.has_low_footer, in paint/camera.stet, which also puts the ground
+   there. Every 440 and 520 in this file, the heading's too, has to match that function's. */
+
+/* Small, and all the smaller layouts. */
+@media (width < 720px), (height < 520px) {
+  main > footer { --hand-size: 48px; }
+  main > footer.walking p { line-height: 1.12; }
+  .offer { flex-direction: column; padding: 4px; text-align: center; }
+  .terms b { font-size: 17px; }
+  .terms span { font-size: 15px; }
+  .gauge.out svg { display: none; }
+  .gauge.out .drops { padding-left: 0.6em; border-left: 1px solid rgb(248 234 210 / 0.5); }
+  .ways:has(.aside) button { padding-inline: 10px; font-size: 16px; }
+}
+
+/* Narrow. With the lantern out, a refusal's words take three lines, so the hands make room. */
+@media (380px <= width < 440px) and (height >= 520px) {
+  main > footer.walking:has(.gauge.out) { --hand-size: 34px; grid-template-rows: auto 1fr minmax(82px, auto); }
+}
+
+/* Cramped. A walk needs that room even while the lantern is lit, and smaller words too. */
+@media (width < 380px), (width < 440px) and (height < 520px) {
+  main > footer.walking { --hand-size: 34px; grid-template-rows: auto 1fr minmax(82px, auto); padding-bottom: 6px; }
+  main > footer.walking p { font-size: 14px; }
+  .walking .onward { gap: 4px; }
+}
+
+/* Low. The words are beside the controls, and a walk's gauge is above those. */
+main > footer.low { grid-template: 1fr / 1fr 1fr; gap: 12px; padding: 6px 12px; }
+main > footer.low p { line-height: 1.12; }
+.low .ways:has(.aside) button { flex: initial; padding-block: 0; line-height: 1; white-space: normal; }
+
+main > footer.low.walking { --hand-size: 26px; grid-template: auto 1fr / 1fr 1fr; gap: 2px 8px; padding: 2px 8px 4px; }
+main > footer.low.walking > p { grid-area: 1 / 1 / 3; font-size: clamp(14px, 2.2vw, 18px); }
+.low.walking .offer { padding: 2px; }
+.low.walking .onward { gap: 4px; }
+.low.walking .primary { min-height: 34px; padding-block: 0; }
+.low .gauge { min-height: 26px; font-size: clamp(14px, 2.4vw, 16px); }
+.low .gauge svg { width: clamp(80px, 42vw - 110px, 240px); }
 
 /* The dialogs. */
 
@@ -155,60 +227,6 @@ dialog h2 { font-size: 26px; font-weight: 400; }
 .crossings button { display: flex; flex-wrap: wrap; row-gap: 0; align-items: baseline; justify-content: space-between; width: 100%; padding: 8px 12px; border-radius: 8px; font-size: 19px; }
 .crossings button:hover, .crossings [aria-current="true"] { background: rgb(240 168 48 / 0.16); }
 .crossings small { color: var(--ochre); font-size: 15px; font-style: italic; }
-
-@media (hover: hover) {
-  .offer:hover { border-color: var(--ochre); background: rgb(240 168 48 / 0.16); }
-}
-
-@media (width < 720px), (height < 520px) {
-  .offer { flex-direction: column; padding: 4px; text-align: center; }
-  .offer svg { width: 48px; height: 48px; }
-  .terms b { font-size: 17px; }
-  .terms span { font-size: 15px; }
-  .gauge.out svg { display: none; }
-  .gauge.out .drops { padding-left: 0.6em; border-left: 1px solid rgb(248 234 210 / 0.5); }
-  .ways:has(.aside) button { padding-inline: 10px; font-size: 16px; }
-  .low .ways:has(.aside) button { flex: initial; padding-block: 0; line-height: 1; white-space: normal; }
-  main > footer.low p, main > footer.walking p { line-height: 1.12; }
-}
-
-/* With the lantern out, a refusal's words take three lines, so the hands make room for them. */
-@media (width < 440px) {
-  main > footer.walking:has(.gauge.out) { grid-template-rows: auto 1fr minmax(82px, auto); }
-  .walking:has(.gauge.out) .offer svg { width: 34px; height: 34px; }
-}
-
-@media (width < 380px), (height < 520px) {
-  main > footer.walking { grid-template-rows: auto 1fr minmax(82px, auto); padding-bottom: 6px; }
-  main > footer.walking p { font-size: clamp(14px, 2.2vw, 18px); }
-  .walking .offer svg { width: 34px; height: 34px; }
-  .walking .onward { gap: 4px; }
-  .walking.low .offer { padding: 2px; }
-  .walking.low .offer svg { width: 26px; height: 26px; }
-  .walking.low .primary { min-height: 34px; padding-block: 0; }
-  .low .gauge { min-height: 26px; font-size: clamp(14px, 2.4vw, 16px); }
-}
-
-@media (width < 440px) {
-  main > header h1 { font-size: clamp(16px, 5vw, 19px); }
-  main > header p { font-size: clamp(14px, 4.3vw, 16px); }
-  main > header button { width: clamp(28px, 10vw - 4px, 34px); min-width: 0; }
-}
-
-@media (height < 520px) {
-  main > header { padding-block: 4px 12px; }
-}
-
-/* At 320 high, there are 43 pixels of sky above the shawl, and the lowest are bright. */
-@media (width < 440px) and (height < 520px) {
-  main > header {
-    padding-block: 2px clamp(0px, 20vh - 62px, 12px);
-    background: linear-gradient(rgb(31 22 48 / 0.6) 75%, transparent);
-  }
-
-  main > header h1, main > header p { line-height: 1.1; }
-  main > header button { height: 38px; min-height: 0; }
-}
 
 /* A high-contrast theme colors the buttons but not the picture, and only words get a backing. So
    each button has a face in the theme's colors, and its ring of focus is drawn on that. */

@@ -30,6 +30,33 @@ test "on each screen, at each size, all the words and buttons are in view and ap
   expect_to_fit(tab)
 }
 
+// style.css has the table of layouts. Its numbers have to match Frame.has_low_footer's, or some of
+// these windows would get the wrong layout.
+test "each size of window has its layout's hands, on a crossing, a lit walk and a dark one" {
+  set_time_limit(180s)
+  tab = set_out()
+  be_refused(tab, 1, times: 14)
+  for column, name in ["A Hand Under Cloth", "The Lantern Walk", "The Lantern Walk"] {
+    choose(tab, name)
+    if column == 2 { be_refused(tab, 1) }
+    for (width, height, sizes) in [
+      (720, 520, [76.0, 76.0, 76.0]),
+      (719, 520, [48.0, 48.0, 48.0]),
+      (440, 520, [48.0, 48.0, 48.0]),
+      (439, 520, [48.0, 48.0, 34.0]),
+      (380, 520, [48.0, 48.0, 34.0]),
+      (379, 520, [48.0, 34.0, 34.0]),
+      (439, 519, [48.0, 34.0, 34.0]),
+      (440, 519, [48.0, 26.0, 26.0]),
+      (720, 519, [48.0, 26.0, 26.0]),
+    ] {
+      tab.resize(width, height)
+      wait(300ms)
+      expect tab.bounding_box(css("#take-1 svg")).height == sizes[column]
+    }
+  }
+}
+
 test "the words and the offers fit a phone, either way up" {
   tab = open_game()
   tab.click(hand(4))

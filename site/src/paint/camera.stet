@@ -14,7 +14,8 @@ const heading_height = 64.0
 // The window, in CSS pixels.
 pub data Frame { width: F64, height: F64 }
 
-// A short window has the words beside the controls, if it's wide enough for both.
+// A short window has the words beside the controls, if it's wide enough for both. style.css has
+// these two numbers too, and has to match.
 pub fn Frame.has_low_footer(self) -> Bool { @height < 520.0 and @width >= 440.0 }
 
 // The room that's left below the ground for the controls.
