@@ -10,7 +10,10 @@ import ./saves/walks
 import ./saving
 import ./walk { Walk }
 
-pub var playing = saving.opening()
+var playing = saving.opening()
+
+// Other files read these, since passing the var itself to a call that saves would copy every move.
+pub live current_outing = @playing
 pub live current = @playing.scene()
 pub live current_walk: Walk? = if @playing is :walk(walked) { walked } else { none }
 

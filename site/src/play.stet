@@ -61,7 +61,7 @@ pub fn toggle_whole_crossing() {
 pub fn offer(share: Share) {
   begin()
   if @is_in_the_air or catches_up() or not game.offer(share) { return }
-  saving.save_offer(game.playing)
+  saving.save_offer(game.current_outing)
   play_out()
 }
 
@@ -71,7 +71,7 @@ pub fn retry() {
     :moved => {
       // The title would hide the count of tries.
       begin()
-      saving.save_move(game.playing)
+      saving.save_move(game.current_outing)
       show_start()
     }
     :reset => show_start()
