@@ -1,139 +1,156 @@
 # Five Fingers Between Us
 
-A platform game in Hargeisa's camel market at dusk. Each leap shares five fingers of distance between you and a partner whose path is hidden behind a shawl. You make an offer, and they clasp it or squeeze back another, as pulses in the cloth. There are eight crossings from sunset to nightfall, and then as many night crossings as you like. On the Lantern Walk, every answer matters.
+This is a platform game in Hargeisa's camel market at dusk. You cross walls and shade roofs with a partner whose path is hidden behind a shawl. Each leap shares five fingers of distance between you. You make an offer, and they either clasp it or squeeze back another, and their refusals are how you learn where their footing lies.
 
-It's a web page that draws on a 2D canvas, written in Stet. Stet's pages are experimental, and this one has only been tried in Chromium.
+There are eight named crossings from sunset to nightfall, and then as many night crossings as you like. There's also the Lantern Walk, where each refusal costs you oil.
 
-    stet run --watch    # serves it, and needs Node 22.15 or later
-    stet prove          # proves the rules
-    stet test --scripts # runs the tests, which need Chromium, and the scripts, which need Python 3
+## Starting it
 
-## Playing
+The game is a web page that draws on a 2D canvas, written in Stet. Stet's pages are experimental, and this one has only been tried in Chromium.
 
-Choose one of the four hands, click a numbered step, or press 1 to 4. Whatever the browser counts as a double click is one offer, and so is a quick double tap. The arrow keys aim, and Enter then offers. The dotted leap is the one under the pointer, or else the one that Enter would offer. After R, though, the hand under the mouse isn't dotted until the mouse leaves it and comes back. R goes back to the start. V shows the whole crossing, in rows with numbered steps if the window is tall enough to gain by that, and a drag looks along it.
+    stet run --watch     # serves it at http://127.0.0.1:8080, and needs Node 22.15 or later
+    stet prove           # proves the rules
+    stet test --scripts  # runs the tests, and needs Chromium and Python 3
 
-On the shawl, the handprint is where your partner stands, an indigo stain is footing that you've felt, and a red cross is a gap. A refusal's words say that yours is the rest of the five, but never the number. The browser keeps your fewest tries at each crossing, and each crossing that's under way.
+## Your first crossing
 
-The brief left these open:
+In a browser with nothing saved, the page opens on A Hand Under Cloth.
 
-- Both of you always leap, so a share is from one to four.
-- Your partner can't see your path, and will agree to a leap that drops you.
-- They counter with the leap closest to your offer that they can land, or the shorter if two are as close.
-- The two paths are the same length, and you have to land at the gate on the same leap. So what you take early, you have to give back.
-- A retry keeps what you've felt, until the last leap is agreed. After that it starts the crossing afresh.
-- Heights are only for the eye, and an offer that's made in the air is ignored.
-- Greed may sometimes get across at night, so every night crossing stays as it's laid.
-- There will be no ninth named crossing ahead of the night ones, and each result stays with the crossing that it was made on.
+1. Choose "Take their hand".
+2. Press 4, to take four steps and leave them one. They would fall, so they refuse, and the cloth pulses twice.
+3. Two pulses ask for two fingers, which leaves you three. Press 3, and you both leap.
+4. Press 1, 4 and 2, waiting to land each time.
 
-## What a counteroffer crosses out
+The page then says "Both at the gate: 10 fingers each, 1 refusal, 1 try."
 
-When they squeeze back, look at their four landings, from one to four steps ahead of them. The one that they ask for gets a stain, and the one that you offered gets a cross. So does each other landing that they'd have asked for first: any that's closer to the one that you offered, or as close and shorter.
+## Controls
 
-- A tie is an offer of 3 that's answered with one pulse, or of 2 with two. It leaves the longer landing as it was, whether that's a gap or footing.
-- The offered landing's cross appears at once, and the others with the last pulse.
-- They're crosses like any other. They strike out their hands, count toward being stranded, and outlast a retry. A struck-out hand can still be offered, at the usual cost.
-- A refusal counts once and burns one drop, however many steps it crosses out.
-- Play that was saved under an earlier rule for crosses comes back with the same places, counts and oil, and the marks of this rule. That holds even if it went on bargaining where those marks now strand you.
+- To make an offer, choose one of the four hands, click a numbered step with the left button, or press 1 to 4. A double click or a quick double tap is one offer.
+- The arrow keys aim, and Enter then offers. The dotted leap is the one under the pointer, or else the one that Enter would offer. After R, though, the hand under the mouse doesn't aim until the mouse leaves it and comes back.
+- R goes back to the start.
+- V shows the whole crossing, in numbered rows if the window is tall enough to gain by that. A drag looks along it.
+- The buttons at the top also open the list of crossings, mute the sound and explain how to play.
 
-## The Lantern Walk
+## The rules
 
-A walk is a chain of crossings, newly drawn for each walk: 4 leaps, then 6, 8, 10, and 12 from there on. Each has exactly one way across, and at a third or more of that way's leaps, some wrong offer would also land you both. It heads the list, and The Last Lamp's gate offers it too. The named and night crossings have no lantern.
+### Bargaining
 
-- You set out with 15 drops of oil. Each refusal burns 1, even a repeated one. Each retry that counts as a try burns 2, or the last drop. Nothing else burns any.
-- When a last leap is agreed with the lantern lit, that gate counts, and adds 3 drops, up to 15. A retry at a gate does nothing. "Next crossing" goes on with the same oil, a clean cloth and new counts.
-- At 0 the lantern is out for good, and "New walk" is offered. You may finish that crossing in the dark. Its gate counts nothing, adds nothing, and ends the walk.
-- Your best is the most gates counted in one walk, and is saved as each counts. A best under 1 is none.
-- A walk is under way from its first answered offer until it ends or "New walk" replaces it. It's kept as a crossing is, and one that can't be read, or that play couldn't reach, starts afresh.
-- All tabs share one walk. A tab that's behind catches up instead of making its move. It only says so if it finds you bargaining, with the lantern lit.
+You take from one to four fingers, your partner leaps the rest, and each finger is one step. They can't see your path, so they'll agree to a leap that drops you. Heights are only for the eye, and an offer that's made in the air is ignored.
 
-The ticket left these open:
+When they refuse, they ask for the leap closest to your offer that they can land, or the shorter if two are as close. You feel a pulse for each finger that they want. The words remind you that yours is the rest of the five, but never give the number.
 
-- "Next crossing" and "New walk" are moves too, so a tab that's behind can't skip a crossing or replace a newer walk. It shows its own play until you move or choose the walk again.
-- A walk is saved as soon as it's drawn, so every tab and every visit has the same first crossing. Choosing a walk that has ended draws a new one, unless you're looking at its last gate.
-- If the browser refuses to save a move, the walk's older save is dropped, since a reload would otherwise give drops back. The walk then lasts for that tab's visit.
-- If a walk's save is damaged or cleared while it's open, the next move finds it started afresh.
-- A gate's drops are yours once the leap is agreed, and are shown as you land.
+The two paths are the same length, and you have to land at the gate on the same leap. So what you take early, you have to give back.
 
-## What's kept
+### The cloth
 
-- A crossing is under way from its first answered offer until its last leap is agreed. After that, only its result is kept. Any number can be under way, and the list says which.
-- Coming back finds it just as you left it, even fallen or stranded, and counts nothing. A leap that was in the air has landed, and nothing is played out or sounded again. The last answer's words stay, and so do the prints of its pulses.
-- The page opens on the crossing where you last made an offer, if that's still under way, and otherwise on the first uncrossed one. An offer that gets no answer doesn't count. A retry from the title begins the game, so that you see what it cost.
-- Two tabs keep each other's results, and each other's play on different crossings. On the same crossing, the tab that moved last wins. The other goes on showing its own play, until you reload it or choose that crossing again. Choosing it again doesn't take up play that reached the gate. Otherwise, choosing the crossing that's open changes nothing, even at the gate.
-- A kept crossing that can't be read, or that would break a rule of the game, starts afresh. A result under 1 counts as none. Neither takes anything else with it, so the list has every crossing that has a result or is under way.
-- If the browser won't save, the game still plays, and keeps your crossings until the page is closed or reloaded. Once there's room, that tab's next gate saves each result and best walk that it couldn't save before, and a move on the walk saves the best walk too. Other tabs' results stay and are listed meanwhile, and the better of two stands.
+The handprint is where your partner stands, an indigo stain is footing, and a red cross is a gap. A clasp stains their landing, and at the gate the shawl lifts from their whole path.
 
-Saved play can still be lost in these ways:
+A refusal crosses out the offered landing at once. Its last pulse stains the landing that they ask for, and crosses out each of their next four steps that they'd have asked for first. Those are the ones that are closer to the offered landing, or as close and shorter. A longer landing that's just as close is left as it was, which happens when an offer of 3 gets one pulse, or an offer of 2 gets two.
 
-- One move on the walk while the storage is full erases the saved walk, with no notice.
-- A result that couldn't be saved waits for that tab's next gate, even once there's room. Closing or reloading the tab before then loses it.
+A cross strikes out its hand, though you can still offer that hand at the usual cost. A refusal counts once, however many steps it crosses out.
+
+### Tries
+
+A try is over when you both reach the gate, when you fall, or when you're stranded, which means that each of the four leaps is known to drop one of you. A retry is instant, keeps the marks, and counts as another try if you had left the start. Once the last leap is agreed, a retry starts the crossing afresh.
+
+Your result at a crossing is the fewest tries that it has taken you. All the named crossings are open from the start, and each night crossing opens the next. Greed may sometimes get across at night.
+
+### The Lantern Walk
+
+A walk is a chain of newly drawn crossings, of 4, 6, 8 and 10 leaps, and 12 from there on. Each has exactly one way across, and at a third or more of that way's leaps, some wrong offer would also land you both. The walk heads the list, and The Last Lamp's gate offers it too.
+
+- You set out with 15 drops of oil. Each refusal burns 1, even a repeated one. Each retry that counts as a try burns 2, or the last drop.
+- When a last leap is agreed with the lantern lit, that gate counts and adds 3 drops, up to 15. They're shown as you land.
+- At a gate, a retry does nothing. "Next crossing" goes on with the same oil, a clean cloth and new counts.
+- At 0 the lantern is out for good, and "New walk" is offered. You may finish that crossing in the dark, but its gate counts nothing, adds nothing and ends the walk.
+- Choosing a walk that has ended draws a new one, unless you're looking at its last gate.
+- Your best walk is the most gates that have counted in one.
+
+### Saving
+
+A crossing is under way from its first answered offer until its last leap is agreed, and a walk until it ends or is replaced. The browser saves each move of these, and the list says which are under way. It saves a walk as soon as it's drawn, and a result or a best walk as the last leap is agreed. Muting is saved too, but the view of the whole crossing isn't.
+
+When you come back, a leap that was in the air has landed, and nothing is played out or sounded again. The last answer's words and the prints of its pulses stay. The page opens where your last offer was answered, if that's still under way, and otherwise on the first uncrossed crossing. An offer or a retry from the title begins the game.
+
+A save that can't be read, or that play couldn't have reached, starts afresh. If the walk's save is damaged or cleared while it's open, the next move finds a new walk. A result or a best walk under 1 counts as none. None of these takes anything else with it, and the list has every crossing that has a result or is under way.
+
+Play that was saved under an earlier rule for crosses comes back with the same places, counts and oil, and with today's marks. That holds even if it went on bargaining where those marks now strand you.
+
+If the browser won't save, the game still plays, and the tab holds on to your play until it's closed or reloaded. Once there's room, the next move on a crossing or a walk saves all of it. The tab's next gate saves its unsaved results and best walk, and any move on the walk saves the best walk too.
+
+### Several tabs
+
+Tabs share their results and best walks, and the better of two stands. They also keep each other's play on different crossings.
+
+On the same crossing, the tab that moved last wins. The other shows its own play until you reload it or choose that crossing again. Choosing the open crossing only ever takes up another tab's play that's still under way. If that tab reached the gate, or there's no such play, nothing changes.
+
+All tabs share one walk. A tab that's behind shows its own play until you move or choose the walk again, and then catches up instead of making that move. "Next crossing" and "New walk" count as moves. The tab only says that it caught up if it finds you bargaining with the lantern lit, and otherwise shows the words for what it finds.
+
+### What must always hold
+
+- You jump only when both agree, and your partner refuses exactly when they would fall.
+- Every crossing can bring you both to the gate, and so can every crossing of a walk, lit or dark.
+- Whatever the browser has saved, the page opens, your partner never stands on a gap, and every mark is true.
+- Short of the gate, the marks that an answer adds follow from where your partner stands, your offer and their answer alone.
+- Leaving a crossing that's under way and coming back changes nothing, even if you're fallen or stranded.
+- The oil stays from 0 to 15, and changes only as above. A gate counts once at most, and no retry, reload or other tab gives a drop back.
+- While the browser can save, no result or best walk that you reach is lost or made worse, whatever failed before, unless two tabs arrive at once. Your best walk is one that you played.
+- A crossing's number and a walk's seed always give the same paths, since saves go by them. So there will be no ninth named crossing.
+
+### How saved play can still be lost
+
+- One move on the walk while the storage is full erases the saved walk, with no notice. That's so a reload can't give drops back.
+- A crossing's unsaved moves go when the tab is closed or reloaded, and its last save stands.
+- An unsaved result waits for that tab's next gate, even once there's room. Closing or reloading the tab before then loses it, and the same goes for an unsaved best walk.
 - One move in a forgotten tab replaces all of another tab's play on that crossing.
-- Two tabs that arrive within a few milliseconds can lose one result.
-
-These must always hold:
-
-- Leaving a crossing that's under way and coming back changes nothing: every later offer and retry goes exactly as if you had stayed.
-- Whatever the browser has saved, the page opens, your partner never stands on a gap, and every mark on the cloth is true.
-- Short of the gate, the marks that an answer adds follow from where your partner stands, your offer and their answer alone. The rest of their path makes no difference.
-- While the browser can save, no result or best walk that you reach is lost or made worse, whatever failed before. Two tabs that arrive within milliseconds are the one exception. Your best walk is one that you played.
-- The oil is exact. It stays from 0 to 15 and changes only as above. A gate counts once at most, and no retry, reload or other tab gives a drop back.
-- Every crossing of every walk can bring you both to the gate, lit or dark, with the same honest partner and true cloth.
+- A browser has no lock on its storage. Two tabs that arrive within a few milliseconds can lose one result, and two that move on the walk can lose one move.
 
 ## What's proved
 
-These are claims in rules/, scene.stet, replay.stet, walk.stet, retrace.stet, best.stet, kept.stet, game.stet and app.stet, and hold for every crossing and every series of offers. They're about the game as one tab holds it. Saving to the browser, reading back from it, and all that passes between tabs are only tested.
+These hold for every crossing and every series of moves, in the game as one tab holds it.
 
-- **You jump only when both agree.** A clasp moves you by your share and them by the rest of five. A refusal moves nobody. Nothing else moves anyone forward, apart from taking up saved play, and only the keys, the path and the four hands can make a new offer.
-- **Your partner is honest.** They refuse exactly when they would fall, and they never fall. Every refusal comes with a counteroffer, chosen as described above, and the scene has a pulse for each finger that they ask for.
-- **Every crossing can bring you both to the gate.** Whatever has happened so far, a retry and then the right offers do that.
-- **What you learn is true.** A step that's known as footing or as a gap is one. A clasp makes its landing known, a refusal its gap, and a counteroffer its footing and each gap that it passes over.
-- **Nothing else is marked.** A crossing begins with their path hidden between the start and the gate. Until you've both arrived, an answer marks no other step, and so none but their next four. It never takes a mark away.
-- **The cloth tells only what your partner did.** Short of the gate, two partners who stand at the same step and answer an offer alike add the same marks to the same cloth, whatever the rest of their paths. A tie leaves the longer landing as it was.
-- **A retry** puts you both at the start, on the same crossing, with all that you've felt. But once the last leap is agreed, even while it's in the air, a retry starts afresh, with a clean cloth and new counts, or on a walk does nothing. Only the keys and the buttons above and below the picture can retry, and only the list and "Next crossing" can open a named or night crossing.
-- **The counts are exact.** A crossing begins at try 1, with no refusals. Each refusal is counted once, and a retry adds a try if you had left the start. Nothing else changes them, short of starting afresh.
-- **You're stranded** exactly when you haven't fallen or arrived, and each of the four leaps is known to drop one of you. You're never stranded while some leap could still land you both. If none can, you're stranded at the latest once you've offered each leap that you could land.
-- **Coming back changes nothing.** A crossing that's under way is kept as its moves. Making those again gives back the very same places, leaps, cloth, counts and last answer.
-- **No save can break a rule.** Whatever moves are read, you get either a fresh crossing or the one that playing those moves leaves under way. So your partner is on footing, and every mark is true. For the sake of older saves, saved moves may go on bargaining where only a counteroffer's crosses strand you. A new offer can't.
-- **A best result is one that you played.** It's recorded only when you've both arrived, for that crossing, with the tries that you took. Recording one never removes another or makes one worse. No result is under 1.
-- **A walk's oil is exact.** It begins at 15 and stays from 0 to 15. An offer, a retry and going on each change it just as the rules above say. It only rises as a gate counts, each gate counts once, and a lantern that's out stays out.
-- **A walk has the same partner and cloth,** lit or dark, so each of its crossings can be made. Each begins fresh. The crossings that are drawn have 4, 6, 8, 10 and then 12 leaps, but that a walk gets them in that order is only tested.
-- **A walk comes back the same.** Making its moves again gives back the very same walk, with its oil and gates. Moves that couldn't have been made give no walk, with the same allowance for older saves.
-- **Recording a walk** leaves your best at the greater of what it was and that walk's gates.
-- **Putting two tabs' bests together** keeps every result and the better of two, and makes none up. The same goes for the best walk. That a tab does this when it should is only tested.
+- **Only an agreed offer moves anyone forward,** apart from taking up saved play. Only the keys, the path and the hands can make a new offer, and it's answered exactly when the try isn't over.
+- **Your partner is honest,** and never falls. Every refusal has the counteroffer that the rules give, with a pulse for each finger.
+- **Every crossing can be made.** Whatever has happened, a retry and then the right offers bring you both to the gate.
+- **The cloth is exact.** Their path begins hidden, each answer adds just the marks that the rules give, every mark is true, and no answer takes one away. Two partners who stand at the same step and answer alike add the same marks, short of the gate.
+- **Stranding, retries and the counts follow their rules.** You're never stranded while some leap could land you both. If none can, you're stranded by the time you've offered each leap that you could land. Only the controls that are there for it can retry or open a crossing.
+- **A walk's oil and gates are exact,** and its partner and cloth are those of any crossing. Each of its crossings begins fresh. Those that are drawn have 4, 6, 8, 10 and then 12 leaps, but that a walk gets them in that order is only tested.
+- **Making saved moves again gives back the very same walk, or crossing that's under way.** Moves that couldn't have been made give nothing back, except that saved moves may go on bargaining while stranded, as an older save might. That this is allowed just where an earlier game allowed it is only tested.
+- **A result is one that you played.** Recording a result or a walk, or putting two tabs' bests together, keeps the better of each and makes none up.
 
-### Where the proofs stop
+The proofs stop short in these ways:
 
-- They cover each way that game.stet has of changing the open crossing or walk, except a tab's catching up. A new way would need its own claim. These claims rest on Stet's experimental model of a page.
-- They say that a crossing opens fresh or under way, and that a walk opens before its end. That it's the one you left, with the same oil, is only tested.
-- They don't say that a key or a click passes on the right share, that each gate's result does get recorded, or what's drawn and written from the scene. Those are only tested.
-- They can't tell a possible result or series of moves that was written by hand from one that you played.
+- They cover each way that game.stet has of changing what's open, except a tab's catching up, and a new way would need its own claim. Those claims rest on Stet's experimental model of a page.
+- They can't tell a possible save that was written by hand from one that you played.
 - They keep the page from reading the partner's path, but a new function in rules/ could still give it out.
-- They're about calls that return. That laying a crossing and playing it never panic, and that drawing a walk's crossing ends, are only tested, with generated numbers and moves.
-- That a night or a walk's crossing has a route that gives each of you half of the fingers is checked at run time, as it's laid. So are a walk's one way across and its wrong turnings, on every draw, and a test counts both in another way.
+- They're about calls that return. That nothing panics, and that drawing a crossing ends, are only tested, with generated numbers and moves.
+- That a laid crossing's route gives each of you half of the fingers is checked on every call. So are a drawn one's single way across and its wrong turnings.
 
 ## What's only tested
 
-- Retrying is instant, even in the air, and an offer in the air is ignored.
-- The shawl shows only what you've felt, with a pulse for each finger asked for, and shows their whole path at the gate. Tests read this from the canvas's pixels, along with the ochre and indigo of a leap, and its two puffs of dust.
-- The offered landing's cross comes at once, and a counteroffer's others at the last pulse. They strike out their hands, and a screen reader is told. Saves from under both earlier rules come back, which is tried with a model of each.
-- When the browser's graphics restart, the whole picture comes back by itself, and no move is counted or played out again. A script restarts them, and compares every pixel in each view, lit and dark.
-- Walls and roofs are at just the steps that hold you, and the camera aims to show both travelers.
-- In the second to eighth crossings, always taking the most strands you. The first 32 night crossings can be made, and are seldom crossed by luck.
-- A crossing keeps its number, which its best result is saved by. Both paths are written out for the eight named crossings, and for night crossings 1 to 12, 100 and 1,000.
-- A result is saved as the last leap is agreed, and outlasts a retry, a reload and another tab's save. A bad entry among the saved results takes no other with it. Two tabs' results and best walks are compared with a model, while the storage fills and empties at random.
-- The rest of "What's kept": saving each move, where the page opens, the list, two tabs, damaged saves and a browser that's full. A browser has no lock on its storage, so two arrivals within a few milliseconds could still lose one result, and two moves on the walk one move.
-- The walk on the page: when "New walk" is offered, saving each move and each best, catching up, a damaged save and a browser that's full. Four drawn crossings are written out, since a kept walk depends on its seed.
-- The pool of light shrinks, a burning drop, a refill and the smoke are drawn, and your path and the marks show in the dark. The gauge fits from 320 by 320 up, and the status gives the drops and the crossing. At 390 by 844, a refusal's words have room when the lantern is out.
-- On an upright phone, the whole crossing has each step in just one row, where its marks can be read and its steps tapped.
-- The words, the counts as they're shown, the keys, the pointer and the dotted leap. A double click at any pace is one offer, on a step as on a hand. A double press on a dialog's button makes no offer on the path behind it.
-- Each answer changes the status that a screen reader is given. Nobody has tried it with one.
-- In a light or a dark high-contrast theme, each button on the picture is plain to see, and shows when it has the focus. The themes are Chromium's emulated ones.
-- The words and buttons fit windows from 320 by 320 up. The heading ends above the shawl, though its shading may reach the top row's hem when the crossing is in rows.
+- **Saving is only tested.** That includes what's written and when, that what opens is what you left, the list, damaged saves, a full browser and all that passes between tabs. Two tabs' bests are compared with a model while the storage fills and empties. That older saves come back is tried with a model of each earlier rule.
+- **The controls are only tested.** That includes the share that a key or a click passes on, double presses, the dotted leap, and offers and retries in the air.
+- **The picture is read back by its pixels,** for the marks and their timing, the path, the leaps, the lantern and the rows. A script checks that it all comes back when the browser's graphics restart.
+- **The words and buttons are read back,** and fit windows from 320 by 320 up. The heading ends above the shawl, though its shading may reach the top hem when the crossing is in rows. Each answer changes a screen reader's status, and the buttons show in Chromium's emulated high-contrast themes.
+- **The crossings are sampled.** Greed strands you in the second to eighth, and the first 32 night crossings are seldom crossed by luck. The paths of the named crossings, 14 night ones and four drawn ones are written out, so that they can't change unnoticed.
 
-The rest of the painting was checked by eye. The order of the sounds is tested, but nobody has listened to them or felt the vibration. That coming back is silent, and that the game plays with storage forbidden, were each checked once by hand.
+The rest of the painting was checked by eye. That coming back is silent, and that the game plays with storage forbidden, were each checked once by hand. The order of the sounds is tested, but nobody has listened to them, felt the vibration or tried a screen reader.
 
-## The code
+## Where the code is
 
-In site/src/, rules/ has the game with no page in it. scene.stet adds the latest event and the moves so far, kept.stet saves those moves, and replay.stet makes a scene from them again. walk.stet chains scenes and burns the oil, and retrace.stet makes a walk again from its moves. game.stet holds the scene or the walk, and the best results, play.stet adds the timing and the sound, and stage.stet runs the canvas, which paint/ draws on. The views begin in app.stet. The scripts in test/ drive the built page through DevTools, for what a page test can't bring about.
+The code is in site/src/, and the styles are in site/style.css.
+
+| Files | What they do |
+|-|-|
+| rules/ | They have the crossings, the partner, the cloth and the results, with no page in them. |
+| scene.stet, walk.stet, outing.stet | A scene is one crossing with its moves, and a walk chains scenes and burns oil. An outing is either. |
+| game.stet, play.stet | The first holds what's being played, and the second adds the saving, the timing and the sound. |
+| saving.stet, saves/, best_walk.stet | Begin with saving.stet, which says what's saved when, and what happens if that fails. |
+| replay.stet, older_saves.stet | They make saved moves again. Only the second knows of earlier rules. |
+| stage.stet, viewport.stet, paint/ | They run the frames, fit the canvas to the window and paint it. |
+| keys.stet, pointer.stet, clicks.stet | They read the keyboard and the pointer. |
+| app.stet | The views begin here, below the claims on who may call what. words.stet has what they say. |
+
+A file's tests are beside it, in a .tests file of the same name. cloth.tests, fit.tests and lantern_walk.tests span several files, and helpers.tests and pixels.tests have what the tests share. The scripts in test/ drive the built page through DevTools, for what a page test can't bring about. saved/ is Stet's record of the saved types, so run `stet accept` if you change one.
 
 The page uses Stet's look, icons, dialog, tooltips, shortcuts and extra/gestures. It leaves out extra/zoomable, since the game's own camera has to follow the travelers and repaint the canvas.
