@@ -12,7 +12,7 @@ import ./walk { Walk }
 
 var playing = saving.opening()
 
-// Other files read these, since passing the var itself to a call that saves would copy every move.
+// Other files read these. Passing the var itself to a call that saves would copy all of its moves.
 pub live current_outing = @playing
 pub live current = @playing.scene()
 pub live current_walk: Walk? = if @playing is :walk(walked) { walked } else { none }

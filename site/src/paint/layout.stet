@@ -5,7 +5,7 @@ import ./geometry { Point, x_of }
 
 pub const gate_floor = -112.0
 pub const their_floor = -296.0
-pub const camel_back = -40.0
+const camel_back = -40.0
 
 // `first` and `last` are steps.
 pub data Terrace { first: Int, last: Int, top: F64, is_roof: Bool }

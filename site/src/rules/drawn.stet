@@ -1,5 +1,5 @@
-// Draws the crossings of a Lantern Walk. A walk is kept as its seed and its moves, so a seed has to
-// go on giving the same crossings.
+// Draws the crossings of a Lantern Walk. A walk is saved as its seed and its moves, so a seed has
+// to go on giving the same crossings.
 import random { Rng }
 import ./crossing { Crossing, Route, Share, distance, fingers, rest, shares }
 import ./night

@@ -49,7 +49,7 @@ fn paths(seed: Int, leg: Leg) -> (Text, Text) {
   (written(laid.yours, laid.gate), written(laid.theirs, laid.gate))
 }
 
-// A walk is kept by its seed. If a row here fails, the walks that people have under way would now
+// A walk is saved by its seed. If a row here fails, the walks that people have under way would now
 // start afresh, so don't just write in the new answer.
 test paths {
   3, 1 => ("#.#.#.##.##", "#.#####...#")

@@ -1,4 +1,4 @@
-// What's kept between visits: the fewest tries in which each crossing has been made.
+// What's saved between visits: the fewest tries in which each crossing has been made.
 import json { Json }
 import ./journey { Journey }
 import ./market { Number }

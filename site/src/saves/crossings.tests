@@ -144,7 +144,7 @@ test "choosing the crossing that's open takes up another tab's later play on it"
   expect are_at(first, 4, 6) and are_at(second, 4, 6)
 }
 
-test "a kept crossing that has your partner on a gap starts afresh, and takes nothing with it" {
+test "a saved crossing that has your partner on a gap starts afresh, and takes nothing with it" {
   set_time_limit(120s)
   tab = open_game()
   offer(tab, [3, 1, 4, 2])
