@@ -243,7 +243,15 @@ pub fn Journey.cross(edit self) {
 pub fn Journey.try_each_leap(edit self) {
   claim if old @standing() == :bargaining and old @is_at_dead_end() { @standing() == :stranded }
 
+  spec was = self
   for share in 1..=4 {
+    // Nobody moves, and each leap that you've tried is known to drop one of you.
+    invariant if was.standing() == :bargaining and was.is_at_dead_end() {
+      identical(@crossing, was.crossing) and @taken == was.taken and every tried in 1..share {
+        not @holds_you(@you() + tried) or @feeling(@them() + 5 - tried) == :gap
+      }
+    }
+
     if @standing() == :bargaining and @holds_you(@you() + share) { _ = @offer(share) }
   }
 }
